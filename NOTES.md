@@ -1,0 +1,24 @@
+# Notes
+
+## Open questions about the spec
+- **What is a blank's drift?** It's taken to be the blank's own reading, since a blank should read
+  zero, and it's subtracted, channel by channel. Measuring it from the run's first blank would bring
+  a third blank into each correction. If the lamp's drift is a gain and not an offset, this is wrong.
+- **What about two blanks with the same time?** The second is refused. Otherwise "the correction at
+  a blank's own time" would have two values, and one may have been released already.
+- **What about a sample from before the run's first blank?** It's flagged as unbracketed when that
+  blank arrives, without waiting for the close, since any earlier blank would be refused.
+- **Can a scan be marked as a blank afterward?** No. It's a blank or a sample from the moment it's
+  announced, because marking it later could change a released correction.
+- **Should runs survive a restart?** The spec doesn't ask for it, so they're only kept in memory.
+
+## Rules that must always hold
+1. My sample is corrected only by the nearest blank before it and the nearest blank after it.
+2. Its correction is on the straight line between their drifts: the mean halfway, and exactly a
+   blank's drift at that blank's own time.
+3. A result that was released never changes. A scan from before the last blank is refused.
+4. Every sample is released exactly once, either corrected or flagged.
+5. A sample without a blank on each side is never passed off as corrected, and one that has both is
+   never flagged or kept waiting.
+6. A request that waits gets its result when the sample is released, or "pending" when its time is
+   up, and it holds up no other connection.
