@@ -1,0 +1,35 @@
+// drift-server --listen HOST:PORT
+//
+// Holds a spectrometer's samples until blanks bracket them, and corrects them for the lamp's drift.
+// README.md describes the protocol.
+import cli
+import net
+import tasks
+import server/listener
+import server/mailbox
+import ./owner
+import ./talk
+
+data Options is cli.Cli {
+  listen: net.Address,  // where instruments and bench scripts connect
+}
+
+fn serve_connections(address: net.Address) -> Bool {
+  listener.serve(
+    address.host,
+    address.port,
+    talk.options,
+    port => Console.line("listening on {address.line_with_port(port)}"),
+    connection => talk.handle_connection(edit connection),
+    talk.send_goodbye,
+  )
+}
+
+// The exit code is 2 for a bad option, and 1 for any other failure.
+fn main() {
+  options = cli.read<Options>("drift-server")
+  with owner.Requests = mailbox.new() {
+    has_listened = tasks.cancel_when(() => serve_connections(options.listen), owner.serve)
+    if not has_listened { tasks.quit(1) }
+  }
+}

@@ -1,0 +1,50 @@
+// Handles one connection: it reads each line, passes the request to the owner, and sends the reply.
+import error
+import logging
+import net
+import tasks
+import server/listener
+import ./owner
+import ./protocol
+import ./refusal { Refusal }
+
+const max_line_size = 256
+
+pub const options: listener.Options = listener.Options {
+  idle_timeout: 24h,  // An instrument may stay connected between scans, and overnight.
+  request_read_timeout: 30s,
+  shutdown_timeout: 4s,
+  files_per_connection: 0,
+  limits: tasks.Limits { cpu: :per_slice(10s), memory: (1 << 20) + 16 * max_line_size },
+}
+
+pub fn handle_connection(edit connection: listener.Connection) {
+  loop {
+    connection.mark_idle()  // A shutdown doesn't wait for a connection that is between requests.
+    line = connection.read_line(max_line_size)
+    reply = owner.ask(protocol.parse(line)) catch e {
+      match e {
+        Refusal(refusal) => :refused(refusal)
+        error.Error(failure) => {
+          // The request may have been carried out, so no reply would be truthful.
+          logging.error("a request got no answer", [("cause", "{failure}")])
+          fail listener.EndReason.aborted
+        }
+      }
+    }
+
+    connection.send(protocol.format(reply))
+
+    // The client may be speaking another protocol, so its later lines mustn't run as commands.
+    if reply is :refused(:unknown_command) { return }
+  }
+}
+
+// The listener calls this whenever a connection ends, unless handle_connection returned normally.
+pub fn send_goodbye(socket: net.Conn, reason: listener.EndReason) {
+  match reason {
+    :full => _ = Net.write(socket, "ERR busy the server has no room for this connection\n")
+    :too_long => _ = Net.write(socket, "ERR too_long a line has at most {max_line_size} bytes\n")
+    :draining | :idle | :stopped(_) | :closed | :aborted => {}
+  }
+}
