@@ -5,4 +5,9 @@ pub table Refusal | explanation: Str {
   bad_name        | "a name is 1 to 64 letters, digits, dots, dashes or underscores"
   bad_channels    | "a run has 1 to 8192 channels"
   run_exists      | "a run already has that name"
+  wrong_channels  | "the scan doesn't have one intensity for each of the run's channels"
+  sample_exists   | "the run already has a sample with that name"
+  blank_exists    | "the run already has a blank at that time"
+  too_early       | "the scan is earlier than the run's last blank"
+  no_such_sample  | "the run has no sample with that name"
 }

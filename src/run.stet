@@ -1,6 +1,178 @@
-// One run of one instrument.
-import ./scan { ChannelCount }
+// One run of one instrument: its blanks, its samples, and when each sample is released.
+must only panic explicitly
 
-pub type Run { pub readonly channels: ChannelCount }
+import ./drift
+import ./refusal { Refusal }
+import ./scan { ChannelCount, Level, Name, Scan, Time }
+
+// `before` and `after` are positions among the run's blanks. They're the same for a sample that was
+// taken at a blank's own time.
+pub type Status = held | corrected(before: Size, after: Size) | unbracketed
+
+pub data Sample { scan: Scan, status: Status }
+
+pub type Run {
+  pub readonly channels: ChannelCount,
+  pub readonly blanks: List<Scan> = [],
+  pub readonly samples: Map<Name, Sample> = Map(),  // In order of arrival.
+}
+  claim every blank in @blanks { blank.intensities.size == @channels }
+  claim every _, sample in @samples { sample.scan.intensities.size == @channels }
+  claim every i in 0..@blanks.size, j in 0..i { @blanks[j].time < @blanks[i].time }
+
+  // Every sample's status is right for all of the blanks, including those that came after it.
+  claim every _, sample in @samples { is_right(sample.status, sample.scan.time, @blanks) }
+
+  // No scan is lost or altered, and nor is the status of a sample that has been released.
+  claim every method {
+    @channels == old @channels
+      and @blanks.size >= (old @blanks).size
+      and (every i, blank in old @blanks { @blanks[i] == blank })
+      and every name, was in old @samples {
+        @samples.get(name) is some(now)
+          and now.scan == was.scan
+          and (was.status is :held or now.status == was.status)
+      }
+  }
+
+spec fn is_right(status: Status, time: Int, blanks: [Scan]) -> Bool {
+  match status {
+    :held => every blank in blanks { blank.time < time }
+    :corrected(before, after) => before < blanks.size
+      and after < blanks.size
+      and blanks[before].time <= time <= blanks[after].time
+      and (every blank in blanks { blank.time > time or blank.time <= blanks[before].time })
+      and (every blank in blanks { blank.time < time or blank.time >= blanks[after].time })
+    :unbracketed => blanks.size > 0 and every blank in blanks { blank.time > time }
+  }
+}
 
 pub fn Run.new(channels: ChannelCount) -> Run { Run { channels } }
+
+// ## Taking scans
+
+// Whether a sample or a blank can follow the blanks so far.
+spec fn Run.can_take(self, scan: Scan) -> Bool {
+  scan.intensities.size == @channels and every blank in @blanks { blank.time <= scan.time }
+}
+
+fn Run.check_can_take(self, scan: Scan) {
+  if scan.intensities.size != @channels { fail Refusal.wrong_channels }
+  if @blanks.last() is some(last) and scan.time < last.time { fail Refusal.too_early }
+}
+
+// Returns the names of the samples that this releases, which is this one if it has the same time as
+// the last blank, and otherwise none.
+pub fn Run.add_sample(edit self, name: Name, take scan: Scan) -> List<Name> {
+  claim succeeds == ((old self).can_take(old scan) and not (old @samples).has(name))
+  claim if succeeds {
+    @samples.get(name) is some(sample) and sample.scan == old scan
+  }
+
+  claim if succeeds { lists_releases(result, old self, self) }
+  claim if fails { identical(self, old self) }
+
+  // This comes first, so that an instrument that sends a sample again learns that it had arrived.
+  if @samples.has(name) { fail Refusal.sample_exists }
+  @check_can_take(scan)
+  status = status_at(scan.time, @blanks)
+  @samples[name] = Sample { scan, status }
+  if status is :held { [] } else { [name] }
+}
+
+// Returns the names of the samples that this releases, in order of arrival.
+pub fn Run.add_blank(edit self, take blank: Scan) -> List<Name> {
+  claim succeeds
+    == ((old self).can_take(old blank)
+      and every other in old @blanks { other.time != (old blank).time })
+  claim if succeeds { @blanks == old @blanks + [old blank] }
+  claim if succeeds { lists_releases(result, old self, self) }
+  claim if fails { identical(self, old self) }
+
+  @check_can_take(blank)
+  if @blanks.last()?.time == blank.time { fail Refusal.blank_exists }
+  @blanks.push(blank)
+  release_held(edit @samples, @blanks)
+}
+
+// ## Releasing samples
+
+spec fn is_released(samples: Map<Name, Sample>, name: Name) -> Bool {
+  samples.get(name) is some(sample) and sample.status is not :held
+}
+
+// Whether `names` has each sample that was released between the two states once, and no others.
+spec fn lists_releases(names: [Name], before: Run, after: Run) -> Bool {
+  (every i in 0..names.size, j in 0..i { names[j] != names[i] }) and every name: Name {
+    names.has(name) == (is_released(after.samples, name) and not is_released(before.samples, name))
+  }
+}
+
+// Returns the status of a sample that no blank but the last can have released, so the last two are
+// all that matter.
+fn status_at(time: Time, blanks: [Scan]) -> Status {
+  last = blanks.size - 1
+  if last < 0 or time > blanks[last].time { return :held }
+  if time == blanks[last].time { return :corrected(last, last) }
+  if last == 0 { :unbracketed } else { :corrected(last - 1, last) }
+}
+
+fn release_held(edit samples: Map<Name, Sample>, blanks: [Scan]) -> List<Name> {
+  var released = List<Name>()
+  for name, edit sample in samples {
+    if sample.status is not :held { continue }
+    sample.status = status_at(sample.scan.time, blanks)
+    if sample.status is not :held { released.push(name) }
+  }
+
+  released
+}
+
+// ## Results
+
+// A corrected sample comes with the times of its two blanks.
+pub type Outcome =
+  | pending
+  | corrected(before: Time, after: Time, intensities: List<Level>)
+  | unbracketed(raw: List<Level>)
+
+// This is worked out on each call, so that a blank doesn't hold up the server for as long as it
+// would take to correct every channel of every sample that it releases.
+pub fn Run.outcome(self, name: Name) -> Outcome {
+  claim succeeds == @samples.has(name)
+  claim if succeeds { reports(result, @samples[name], @blanks) }
+
+  Sample { scan, status } = @samples.get(name) else fail Refusal.no_such_sample
+  match status {
+    :held => :pending
+    :unbracketed => :unbracketed(scan.intensities.map(raw => Level(raw)))
+    :corrected(before, after) => {
+      correction = drift.correction(@blanks[before], @blanks[after], scan.time)
+      corrected =
+        List.filled_by(@channels, channel => scan.intensities[channel] - correction[channel])
+      :corrected(@blanks[before].time, @blanks[after].time, corrected)
+    }
+  }
+}
+
+spec fn reports(outcome: Outcome, sample: Sample, blanks: [Scan]) -> Bool {
+  raw = sample.scan.intensities
+  match sample.status {
+    :held => outcome is :pending
+    :unbracketed => outcome is :unbracketed(values)
+      and values.size == raw.size
+      and every channel, value in values { value == raw[channel] }
+    :corrected(before, after) => outcome is :corrected(from, to, values)
+      and from == blanks[before].time
+      and to == blanks[after].time
+      and values.size == raw.size
+      and every channel, value in values {
+        value
+          == raw[channel] - drift.interpolate(
+            drift.Point { time: from, drift: blanks[before].intensities[channel] },
+            drift.Point { time: to, drift: blanks[after].intensities[channel] },
+            sample.scan.time,
+          )
+      }
+  }
+}
