@@ -1,10 +1,17 @@
 // All of the server's runs, and what each request does to them. Nothing here waits.
-import ./refusal { Refusal }
-import ./run { Run }
-import ./scan { ChannelCount, Name }
+must only panic explicitly
 
-pub type Request = open(run: Name, channels: ChannelCount)
-pub type Reply = done | refused(Refusal)
+import ./refusal { Refusal }
+import ./run { Outcome, Run }
+import ./scan { ChannelCount, Name, Scan }
+
+pub type Request =
+  | open(run: Name, channels: ChannelCount)
+  | sample(run: Name, sample: Name, scan: Scan)
+  | blank(run: Name, scan: Scan)
+  | result(run: Name, sample: Name)
+
+pub type Reply = done | released(count: Size) | outcome(Outcome) | refused(Refusal)
 
 pub type Lab { runs: Map<Name, Run> = Map() }
 
@@ -21,5 +28,19 @@ fn Lab.apply(edit self, take request: Request) -> Reply {
       @runs[name] = Run(channels)
       :done
     }
+    :sample(name, sample, scan) => {
+      _ = @run_to_edit(name).add_sample(sample, scan)
+      :done
+    }
+    :blank(name, scan) => :released(@run_to_edit(name).add_blank(scan).size)
+    :result(name, sample) => {
+      run = @runs.get(name) else fail Refusal.no_such_run
+      :outcome(run.outcome(sample))
+    }
   }
+}
+
+fn Lab.run_to_edit(edit self, name: Name) -> edit Run fails Refusal {
+  edit run = @runs.get(name) else fail Refusal.no_such_run
+  run
 }

@@ -1,7 +1,7 @@
 // These tests run the real main on a simulated network and clock, so a wait takes no time and a
 // race can be repeated.
 import tasks
-import server/scenarios { checkpoint, send_sigterm, write_bytes }
+import server/scenarios { checkpoint, close, send_sigterm, write_bytes }
 
 with scenarios
 
@@ -12,6 +12,62 @@ fn with_server(scenario: fn()) {
 // Sends a line on the named connection, which stays open, and returns what arrives within a second.
 fn send(connection: Str, line: Str) -> Text {
   write_bytes(connection, "{line}\n", 1s).bytes().utf8_lossy().trim_end()
+}
+
+// Opens the run r, which has one channel, a blank at 0 and the held sample s at 50.
+fn hold_sample() {
+  expect send("instrument", "OPEN r 1\nBLANK r 0 2\nSAMPLE r s 50 100") == "OK\nOK 0\nOK"
+}
+
+test "a script gets the corrections of an instrument's samples" {
+  with_server(() => {
+    expect send("instrument", "OPEN r 2") == "OK"
+    expect send("instrument", "BLANK r 1000 2 10") == "OK 0"
+    expect send("instrument", "SAMPLE r s 1500 100 200") == "OK"
+    expect send("script", "RESULT r s") == "PENDING"
+    expect send("instrument", "BLANK r 2000 4 5") == "OK 1"
+    expect send("script", "RESULT r s") == "CORRECTED 1000 2000 97 192.5"
+
+    expect send("instrument", "BLANK r 1600 9 9").starts_with("ERR too_early ")
+    expect send("script", "RESULT r s") == "CORRECTED 1000 2000 97 192.5"
+  })
+}
+
+test "a blank only affects its own run" {
+  with_server(() => {
+    hold_sample()
+    expect send("other", "BLANK q 100 4").starts_with("ERR no_such_run ")
+    expect send("other", "OPEN q 1\nBLANK q 100 4") == "OK\nOK 0"
+    expect send("other", "RESULT q s").starts_with("ERR no_such_sample ")
+    expect send("other", "RESULT r s") == "PENDING"
+  })
+}
+
+test "a sample that races with a later blank is either corrected by it or refused" {
+  with_server(() => {
+    hold_sample()
+    replies = simulate(
+      only: [],
+      () => tasks.map_index(2, i => send("client-{i}", ["SAMPLE r t 25 100", "BLANK r 100 6"][i])),
+    )
+    if replies[0] == "OK" {
+      expect replies[1] == "OK 2"
+      expect send("script", "RESULT r t") == "CORRECTED 0 100 97"
+    } else {
+      expect replies[0].starts_with("ERR too_early ")
+      expect replies[1] == "OK 1"
+      expect send("script", "RESULT r t").starts_with("ERR no_such_sample ")
+    }
+  })
+}
+
+test "a scan whose line is cut off isn't taken" {
+  with_server(() => {
+    hold_sample()
+    expect write_bytes("instrument", "BLANK r 100 6", 1s).bytes() == ""
+    close("instrument")
+    expect send("script", "\nRESULT r s") == "PENDING"
+  })
 }
 
 test "of the clients that open the same run at once, one succeeds" {

@@ -1,13 +1,18 @@
 // Turns a line into a request, and a reply into a line. README.md lists the commands.
 import ./lab { Reply, Request }
 import ./refusal { Refusal }
-import ./scan { ChannelCount, Name }
+import ./scan { ChannelCount, Intensity, Level, Name, Scan, Time }
 
 pub fn parse(line: [u8]) -> Request {
   text = line.utf8() else fail Refusal.unknown_command
-  match text.words().list()[..] {
+  words = text.words().list()
+  match words[..] {
     ["OPEN", run, channels] => :open(parse_name(run), parse_channels(channels))
-    ["OPEN", ..] => fail Refusal.bad_arguments
+    ["SAMPLE", run, sample, time, ..] =>
+      :sample(parse_name(run), parse_name(sample), parse_scan(time, words[4..]))
+    ["BLANK", run, time, ..] => :blank(parse_name(run), parse_scan(time, words[3..]))
+    ["RESULT", run, sample] => :result(parse_name(run), parse_name(sample))
+    ["OPEN" | "SAMPLE" | "BLANK" | "RESULT", ..] => fail Refusal.bad_arguments
     else => fail Refusal.unknown_command
   }
 }
@@ -19,9 +24,28 @@ fn parse_channels(word: Str) -> ChannelCount {
   ChannelCount.of(number) else fail Refusal.bad_channels
 }
 
+fn parse_scan(time: Str, intensities: [Str]) -> Scan {
+  Scan { time: parse_time(time), intensities: intensities.map(parse_intensity) }
+}
+
+fn parse_time(word: Str) -> Time {
+  number = word.parse_digits(10) else fail Refusal.bad_time
+  Time.of(number) else fail Refusal.bad_time
+}
+
+fn parse_intensity(word: Str) -> Intensity {
+  level = Level.read(word) else fail Refusal.bad_intensity
+  Intensity.of(level) else fail Refusal.bad_intensity
+}
+
 pub fn format(reply: Reply) -> Text {
   match reply {
     :done => "OK\n"
+    :released(count) => "OK {count}\n"
+    :outcome(:pending) => "PENDING\n"
+    :outcome(:corrected(before, after, intensities)) =>
+      "CORRECTED {before} {after} {scan.format_levels(intensities)}\n"
+    :outcome(:unbracketed(raw)) => "UNBRACKETED {scan.format_levels(raw)}\n"
     :refused(refusal) => "ERR {refusal.name} {refusal.explanation}\n"
   }
 }

@@ -4,6 +4,9 @@ pub table Refusal | explanation: Str {
   bad_arguments   | "the command has too few or too many arguments"
   bad_name        | "a name is 1 to 64 letters, digits, dots, dashes or underscores"
   bad_channels    | "a run has 1 to 8192 channels"
+  bad_time        | "a time is a whole number of milliseconds, from 0 to 10^15"
+  bad_intensity   | "an intensity is from -10^12 to 10^12, with at most 6 decimal places"
+  no_such_run     | "no run has that name"
   run_exists      | "a run already has that name"
   wrong_channels  | "the scan doesn't have one intensity for each of the run's channels"
   sample_exists   | "the run already has a sample with that name"

@@ -19,3 +19,7 @@ fn is_name(text: Str) -> Bool {
   1 <= text.size <= 64
     and text.bytes.all(c => c is 'a'..='z' | 'A'..='Z' | '0'..='9' | '-' | '_' | '.')
 }
+
+pub fn format_levels(levels: [Level]) -> Text {
+  levels.map(level => level.text().without_trailing_zeros()).join(" ")
+}

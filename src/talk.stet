@@ -8,20 +8,24 @@ import ./owner
 import ./protocol
 import ./refusal { Refusal }
 
-const max_line_size = 256
+// The most channels, each with the longest intensity, take 177 KiB.
+const max_line_size = 256 << 10
 
 pub const options: listener.Options = listener.Options {
   idle_timeout: 24h,  // An instrument may stay connected between scans, and overnight.
   request_read_timeout: 30s,
   shutdown_timeout: 4s,
   files_per_connection: 0,
-  limits: tasks.Limits { cpu: :per_slice(10s), memory: (1 << 20) + 16 * max_line_size },
+  memory_per_connection: 4 * max_line_size,
+  limits: tasks.Limits { cpu: :per_slice(10s), memory: 64 * max_line_size },
 }
 
 pub fn handle_connection(edit connection: listener.Connection) {
   loop {
     connection.mark_idle()  // A shutdown doesn't wait for a connection that is between requests.
     line = connection.read_line(max_line_size)
+    if line.trim().is_empty() { continue }
+
     reply = owner.ask(protocol.parse(line)) catch e {
       match e {
         Refusal(refusal) => :refused(refusal)
