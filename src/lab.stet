@@ -10,6 +10,7 @@ pub type Request =
   | sample(run: Name, sample: Name, scan: Scan)
   | blank(run: Name, scan: Scan)
   | result(run: Name, sample: Name)
+  | close(run: Name)
 
 pub type Reply = done | released(count: Size) | outcome(Outcome) | refused(Refusal)
 
@@ -37,6 +38,7 @@ fn Lab.apply(edit self, take request: Request) -> Reply {
       run = @runs.get(name) else fail Refusal.no_such_run
       :outcome(run.outcome(sample))
     }
+    :close(name) => :released(@run_to_edit(name).close().size)
   }
 }
 

@@ -61,6 +61,22 @@ test "a sample that races with a later blank is either corrected by it or refuse
   })
 }
 
+test "when a close races with a blank, just one of them releases the sample" {
+  with_server(() => {
+    hold_sample()
+    replies = simulate(
+      only: [],
+      () => tasks.map_index(2, i => send("client-{i}", ["CLOSE r", "BLANK r 100 6"][i])),
+    )
+    result = send("script", "RESULT r s")
+    if replies[0] == "OK 1" {
+      expect replies[1].starts_with("ERR run_closed ") and result == "UNBRACKETED 100"
+    } else {
+      expect replies == ["OK 0", "OK 1"] and result == "CORRECTED 0 100 96"
+    }
+  })
+}
+
 test "a scan whose line is cut off isn't taken" {
   with_server(() => {
     hold_sample()

@@ -12,7 +12,8 @@ pub fn parse(line: [u8]) -> Request {
       :sample(parse_name(run), parse_name(sample), parse_scan(time, words[4..]))
     ["BLANK", run, time, ..] => :blank(parse_name(run), parse_scan(time, words[3..]))
     ["RESULT", run, sample] => :result(parse_name(run), parse_name(sample))
-    ["OPEN" | "SAMPLE" | "BLANK" | "RESULT", ..] => fail Refusal.bad_arguments
+    ["CLOSE", run] => :close(parse_name(run))
+    ["OPEN" | "SAMPLE" | "BLANK" | "RESULT" | "CLOSE", ..] => fail Refusal.bad_arguments
     else => fail Refusal.unknown_command
   }
 }

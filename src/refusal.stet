@@ -8,6 +8,7 @@ pub table Refusal | explanation: Str {
   bad_intensity   | "an intensity is from -10^12 to 10^12, with at most 6 decimal places"
   no_such_run     | "no run has that name"
   run_exists      | "a run already has that name"
+  run_closed      | "the run is closed"
   wrong_channels  | "the scan doesn't have one intensity for each of the run's channels"
   sample_exists   | "the run already has a sample with that name"
   blank_exists    | "the run already has a blank at that time"

@@ -15,17 +15,21 @@ pub type Run {
   pub readonly channels: ChannelCount,
   pub readonly blanks: List<Scan> = [],
   pub readonly samples: Map<Name, Sample> = Map(),  // In order of arrival.
+  pub readonly is_closed: Bool = false,
 }
   claim every blank in @blanks { blank.intensities.size == @channels }
   claim every _, sample in @samples { sample.scan.intensities.size == @channels }
   claim every i in 0..@blanks.size, j in 0..i { @blanks[j].time < @blanks[i].time }
 
   // Every sample's status is right for all of the blanks, including those that came after it.
-  claim every _, sample in @samples { is_right(sample.status, sample.scan.time, @blanks) }
+  claim every _, sample in @samples {
+    is_right(sample.status, sample.scan.time, @blanks, @is_closed)
+  }
 
   // No scan is lost or altered, and nor is the status of a sample that has been released.
   claim every method {
     @channels == old @channels
+      and (@is_closed or not old @is_closed)
       and @blanks.size >= (old @blanks).size
       and (every i, blank in old @blanks { @blanks[i] == blank })
       and every name, was in old @samples {
@@ -35,15 +39,16 @@ pub type Run {
       }
   }
 
-spec fn is_right(status: Status, time: Int, blanks: [Scan]) -> Bool {
+spec fn is_right(status: Status, time: Int, blanks: [Scan], is_closed: Bool) -> Bool {
   match status {
-    :held => every blank in blanks { blank.time < time }
+    :held => not is_closed and every blank in blanks { blank.time < time }
     :corrected(before, after) => before < blanks.size
       and after < blanks.size
       and blanks[before].time <= time <= blanks[after].time
       and (every blank in blanks { blank.time > time or blank.time <= blanks[before].time })
       and (every blank in blanks { blank.time < time or blank.time >= blanks[after].time })
-    :unbracketed => blanks.size > 0 and every blank in blanks { blank.time > time }
+    :unbracketed => (blanks.size > 0 and every blank in blanks { blank.time > time })
+      or (is_closed and every blank in blanks { blank.time < time })
   }
 }
 
@@ -53,10 +58,13 @@ pub fn Run.new(channels: ChannelCount) -> Run { Run { channels } }
 
 // Whether a sample or a blank can follow the blanks so far.
 spec fn Run.can_take(self, scan: Scan) -> Bool {
-  scan.intensities.size == @channels and every blank in @blanks { blank.time <= scan.time }
+  not @is_closed
+    and scan.intensities.size == @channels
+    and every blank in @blanks { blank.time <= scan.time }
 }
 
 fn Run.check_can_take(self, scan: Scan) {
+  if @is_closed { fail Refusal.run_closed }
   if scan.intensities.size != @channels { fail Refusal.wrong_channels }
   if @blanks.last() is some(last) and scan.time < last.time { fail Refusal.too_early }
 }
@@ -92,10 +100,20 @@ pub fn Run.add_blank(edit self, take blank: Scan) -> List<Name> {
   @check_can_take(blank)
   if @blanks.last()?.time == blank.time { fail Refusal.blank_exists }
   @blanks.push(blank)
-  release_held(edit @samples, @blanks)
+  release_held(edit @samples, time => status_at(time, @blanks))
 }
 
 // ## Releasing samples
+
+// Flags the samples that are still held, and returns their names in order of arrival.
+pub fn Run.close(edit self) -> List<Name> {
+  claim @is_closed and @blanks == old @blanks
+  claim every _, sample in @samples { sample.status is not :held }
+  claim lists_releases(result, old self, self)
+
+  @is_closed = true
+  release_held(edit @samples, _ => :unbracketed)
+}
 
 spec fn is_released(samples: Map<Name, Sample>, name: Name) -> Bool {
   samples.get(name) is some(sample) and sample.status is not :held
@@ -117,11 +135,12 @@ fn status_at(time: Time, blanks: [Scan]) -> Status {
   if last == 0 { :unbracketed } else { :corrected(last - 1, last) }
 }
 
-fn release_held(edit samples: Map<Name, Sample>, blanks: [Scan]) -> List<Name> {
+// Gives each held sample a new status, and returns the names of those that are no longer held.
+fn release_held(edit samples: Map<Name, Sample>, new_status: fn(Time) -> Status) -> List<Name> {
   var released = List<Name>()
   for name, edit sample in samples {
     if sample.status is not :held { continue }
-    sample.status = status_at(sample.scan.time, blanks)
+    sample.status = new_status(sample.scan.time)
     if sample.status is not :held { released.push(name) }
   }
 

@@ -57,3 +57,84 @@ test "a scan that's refused is told why" {
   expect run.add_blank(Scan { time: 20, intensities: [] }) fails :wrong_channels
   expect run.outcome("t") fails :no_such_sample
 }
+
+test "closing a run flags only the samples that are held, and no scan can follow" {
+  var run = Run(1)
+  _ = run.add_blank(at(0, 2))
+  _ = run.add_sample("bracketed", at(5, 50))
+  _ = run.add_blank(at(10, 4))
+  _ = run.add_sample("left", at(15, 50))
+  expect run.close() == ["left"]
+  expect run.close() == []
+  expect run.add_blank(at(20, 6)) fails :run_closed
+  expect run.add_sample("late", at(20, 50)) fails :run_closed
+  expect run.outcome("bracketed") == :corrected(0, 10, [47])
+  expect run.outcome("left") == :unbracketed([50])
+}
+
+// ## A plain model, written from the spec
+
+// With so few times, steps often tie or come out of order.
+type SmallTime = Int where 0 <= it <= 6
+type Step = sample(time: SmallTime, value: i8) | blank(time: SmallTime, value: i8) | close
+
+data Reading { time: SmallTime, value: i8 }
+type Model { blanks: List<Reading> = [], samples: List<Reading> = [], is_closed: Bool = false }
+
+fn Model.accepts(self, step: Step) -> Bool {
+  match step {
+    :sample(time, _) => not @is_closed and @blanks.all(blank => blank.time <= time)
+    :blank(time, _) => not @is_closed and @blanks.all(blank => blank.time < time)
+    :close => true
+  }
+}
+
+fn Model.record(edit self, step: Step) {
+  match step {
+    :sample(time, value) => @samples.push(Reading { time, value })
+    :blank(time, value) => @blanks.push(Reading { time, value })
+    :close => @is_closed = true
+  }
+}
+
+fn Model.outcome(self, sample: Reading) -> Outcome {
+  earlier = @blanks.filter(blank => blank.time <= sample.time)
+  later = @blanks.filter(blank => blank.time >= sample.time)
+  if later.is_empty() and not @is_closed { return :pending }
+  flagged: Outcome = :unbracketed([Level(sample.value)])
+  before = earlier.max_by(blank => blank.time) else return flagged
+  after = later.min_by(blank => blank.time) else return flagged
+
+  // No span here puts a drift near a tie, so floats round it the same way.
+  span = after.time - before.time
+  share = if span == 0 { 0.0 } else { F64(sample.time - before.time) / F64(span) }
+  level = F64(sample.value) - (F64(before.value) * (1.0 - share) + F64(after.value) * share)
+  corrected = Level.from_float(level, :half_even) else panic("the values are small")
+  :corrected(before.time, after.time, [corrected])
+}
+
+fn take_step(edit run: Run, step: Step) -> List<Name> {
+  match step {
+    :sample(time, value) => run.add_sample("s{run.samples.size}", at(time, Level(value)))
+    :blank(time, value) => run.add_blank(at(time, Level(value)))
+    :close => run.close()
+  }
+}
+
+test "a run agrees with the model, and releases each sample once" (steps: List<Step>) {
+  var run = Run(1), model = Model {}, released = List<Name>()
+  for step in steps + [:close] {
+    if model.accepts(step) {
+      model.record(step)
+      released.append(take_step(edit run, step))
+    } else {
+      expect take_step(edit run, step) fails _
+    }
+
+    for i, sample in model.samples {
+      outcome = model.outcome(sample)
+      expect run.outcome("s{i}") == outcome
+      expect released.count(name => name == "s{i}") == if outcome is :pending { 0 } else { 1 }
+    }
+  }
+}
