@@ -1,15 +1,14 @@
-// All of the server's runs, and what each request does to them. Nothing here waits.
+// All of the server's runs, and what each command does to them. Nothing here waits.
 must only panic explicitly
 
 import ./refusal { Refusal }
 import ./run { Outcome, Run }
 import ./scan { ChannelCount, Name, Scan }
 
-pub type Request =
+pub type Command =
   | open(run: Name, channels: ChannelCount)
   | sample(run: Name, sample: Name, scan: Scan)
   | blank(run: Name, scan: Scan)
-  | result(run: Name, sample: Name)
   | close(run: Name)
 
 pub type Reply = done | released(count: Size) | outcome(Outcome) | refused(Refusal)
@@ -18,12 +17,18 @@ pub type Lab { runs: Map<Name, Run> = Map() }
 
 pub fn Lab.new() -> Lab { Lab {} }
 
-pub fn Lab.handle(edit self, take request: Request) -> Reply {
-  @apply(request) catch refusal { :refused(refusal) }
+pub fn Lab.result(self, name: Name, sample: Name) -> Reply {
+  run = @runs.get(name) else return :refused(:no_such_run)
+  outcome = run.outcome(sample) catch refusal { return :refused(refusal) }
+  :outcome(outcome)
 }
 
-fn Lab.apply(edit self, take request: Request) -> Reply {
-  match take request {
+pub fn Lab.handle(edit self, take command: Command) -> Reply {
+  @apply(command) catch refusal { :refused(refusal) }
+}
+
+fn Lab.apply(edit self, take command: Command) -> Reply {
+  match take command {
     :open(name, channels) => {
       if @runs.has(name) { fail Refusal.run_exists }
       @runs[name] = Run(channels)
@@ -34,10 +39,6 @@ fn Lab.apply(edit self, take request: Request) -> Reply {
       :done
     }
     :blank(name, scan) => :released(@run_to_edit(name).add_blank(scan).size)
-    :result(name, sample) => {
-      run = @runs.get(name) else fail Refusal.no_such_run
-      :outcome(run.outcome(sample))
-    }
     :close(name) => :released(@run_to_edit(name).close().size)
   }
 }

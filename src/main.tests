@@ -1,7 +1,7 @@
 // These tests run the real main on a simulated network and clock, so a wait takes no time and a
 // race can be repeated.
 import tasks
-import server/scenarios { checkpoint, close, send_sigterm, write_bytes }
+import server/scenarios { checkpoint, close, send_sigterm, wait, write_bytes }
 
 with scenarios
 
@@ -14,6 +14,11 @@ fn send(connection: Str, line: Str) -> Text {
   write_bytes(connection, "{line}\n", 1s).bytes().utf8_lossy().trim_end()
 }
 
+// Returns what has arrived on the named connection, or arrives within 10 ms.
+fn receive(connection: Str) -> Text {
+  write_bytes(connection, "", 10ms).bytes().utf8_lossy().trim_end()
+}
+
 // Opens the run r, which has one channel, a blank at 0 and the held sample s at 50.
 fn hold_sample() {
   expect send("instrument", "OPEN r 1\nBLANK r 0 2\nSAMPLE r s 50 100") == "OK\nOK 0\nOK"
@@ -24,7 +29,7 @@ test "a script gets the corrections of an instrument's samples" {
     expect send("instrument", "OPEN r 2") == "OK"
     expect send("instrument", "BLANK r 1000 2 10") == "OK 0"
     expect send("instrument", "SAMPLE r s 1500 100 200") == "OK"
-    expect send("script", "RESULT r s") == "PENDING"
+    expect send("script", "RESULT r s 0") == "PENDING"
     expect send("instrument", "BLANK r 2000 4 5") == "OK 1"
     expect send("script", "RESULT r s") == "CORRECTED 1000 2000 97 192.5"
 
@@ -39,7 +44,7 @@ test "a blank only affects its own run" {
     expect send("other", "BLANK q 100 4").starts_with("ERR no_such_run ")
     expect send("other", "OPEN q 1\nBLANK q 100 4") == "OK\nOK 0"
     expect send("other", "RESULT q s").starts_with("ERR no_such_sample ")
-    expect send("other", "RESULT r s") == "PENDING"
+    expect send("other", "RESULT r s 0") == "PENDING"
   })
 }
 
@@ -82,7 +87,7 @@ test "a scan whose line is cut off isn't taken" {
     hold_sample()
     expect write_bytes("instrument", "BLANK r 100 6", 1s).bytes() == ""
     close("instrument")
-    expect send("script", "\nRESULT r s") == "PENDING"
+    expect send("script", "\nRESULT r s 0") == "PENDING"
   })
 }
 
@@ -112,5 +117,85 @@ test "a shutdown doesn't wait for an idle client" {
     send_sigterm()
     expect since.exit_codes() == [0]
     expect checkpoint().at - since.at < 1000
+  })
+}
+
+// ## Waiting
+
+test "every request that waits for a sample is answered when the sample is released" {
+  (line, result) = each(("BLANK r 100 6", "CORRECTED 0 100 96"), ("CLOSE r", "UNBRACKETED 100"))
+  with_server(() => {
+    hold_sample()
+    for script in ["a", "b"] { expect send(script, "RESULT r s") == "" }
+    expect send("instrument", line) == "OK 1"
+    for script in ["a", "b"] { expect receive(script) == result }
+  })
+}
+
+test "a blank from before the sample doesn't end a wait, however long it has been" {
+  with_server(() => {
+    hold_sample()
+    expect send("script", "RESULT r s 3600000") == ""
+    expect send("instrument", "BLANK r 40 4") == "OK 0"
+    wait(59m)
+    expect receive("script") == ""
+    expect send("instrument", "BLANK r 60 8") == "OK 1"
+    expect receive("script") == "CORRECTED 40 60 94"
+  })
+}
+
+test "a wait ends as pending when its time is up, and the sample is still held" {
+  (line, timeout) = each(("RESULT r s 2250", 2250ms), ("RESULT r s", 30s))
+  with_server(() => {
+    hold_sample()
+    expect send("patient", "RESULT r s 60000") == ""
+    expect send("script", line) == ""  // This takes a second.
+    wait(timeout - 1s - 50ms)
+    expect receive("script") == ""
+    wait(50ms)
+    expect receive("script") == "PENDING"
+
+    expect send("instrument", "BLANK r 100 6") == "OK 1"
+    expect receive("patient") == "CORRECTED 0 100 96"
+    expect receive("script") == ""
+  })
+}
+
+test "the replies before a wait are sent at once, and those after it keep their order" {
+  with_server(() => {
+    hold_sample()
+    expect send("script", "OPEN q 1\nRESULT r s\nCLOSE q") == "OK"
+    expect send("instrument", "BLANK r 100 6") == "OK 1"
+    expect receive("script") == "CORRECTED 0 100 96\nOK 0"
+  })
+}
+
+test "a client that leaves while it waits doesn't take the result with it" {
+  with_server(() => {
+    hold_sample()
+    expect send("gone", "RESULT r s") == ""
+    close("gone")
+    expect send("instrument", "BLANK r 100 6") == "OK 1"
+    expect send("script", "RESULT r s") == "CORRECTED 0 100 96"
+  })
+}
+
+test "requests that race with the blank don't miss it" {
+  with_server(() => {
+    hold_sample()
+    lines = ["RESULT r s", "BLANK r 100 6", "RESULT r s"]
+    replies = simulate(only: [], () => tasks.map_index(3, i => send("client-{i}", lines[i])))
+    expect replies == ["CORRECTED 0 100 96", "OK 1", "CORRECTED 0 100 96"]
+  })
+}
+
+test "a shutdown ends a wait as pending" {
+  with_server(() => {
+    hold_sample()
+    expect send("script", "RESULT r s") == ""
+    since = checkpoint()
+    send_sigterm()
+    expect since.exit_codes() == [0]
+    expect receive("script") == "PENDING"
   })
 }

@@ -1,19 +1,31 @@
 // Turns a line into a request, and a reply into a line. README.md lists the commands.
-import ./lab { Reply, Request }
+import ./lab { Command, Reply }
+import ./owner { Request }
 import ./refusal { Refusal }
 import ./scan { ChannelCount, Intensity, Level, Name, Scan, Time }
+
+const default_wait = 30s
+const max_wait = 1h
 
 pub fn parse(line: [u8]) -> Request {
   text = line.utf8() else fail Refusal.unknown_command
   words = text.words().list()
   match words[..] {
+    ["RESULT", run, sample] => :result(parse_name(run), parse_name(sample), default_wait)
+    ["RESULT", run, sample, wait] => :result(parse_name(run), parse_name(sample), parse_wait(wait))
+    ["RESULT", ..] => fail Refusal.bad_arguments
+    else => :command(parse_command(words))
+  }
+}
+
+fn parse_command(words: [Str]) -> Command {
+  match words {
     ["OPEN", run, channels] => :open(parse_name(run), parse_channels(channels))
     ["SAMPLE", run, sample, time, ..] =>
       :sample(parse_name(run), parse_name(sample), parse_scan(time, words[4..]))
     ["BLANK", run, time, ..] => :blank(parse_name(run), parse_scan(time, words[3..]))
-    ["RESULT", run, sample] => :result(parse_name(run), parse_name(sample))
     ["CLOSE", run] => :close(parse_name(run))
-    ["OPEN" | "SAMPLE" | "BLANK" | "RESULT" | "CLOSE", ..] => fail Refusal.bad_arguments
+    ["OPEN" | "SAMPLE" | "BLANK" | "CLOSE", ..] => fail Refusal.bad_arguments
     else => fail Refusal.unknown_command
   }
 }
@@ -37,6 +49,12 @@ fn parse_time(word: Str) -> Time {
 fn parse_intensity(word: Str) -> Intensity {
   level = Level.read(word) else fail Refusal.bad_intensity
   Intensity.of(level) else fail Refusal.bad_intensity
+}
+
+fn parse_wait(word: Str) -> Duration {
+  wait = Duration.from_ms(word.parse_digits(10) else fail Refusal.bad_wait)
+  if wait > max_wait { fail Refusal.bad_wait }
+  wait
 }
 
 pub fn format(reply: Reply) -> Text {

@@ -7,6 +7,7 @@ test "a malformed request is told what's wrong" {
   expect parse("OPEN {each("a/b", "é", "a".repeat(65))} 1") fails :bad_name
   expect parse("OPEN r {each("0", "8193", "-1", "two")}") fails :bad_channels
   expect parse("BLANK r {each("-1", "1.5", "1000000000000001", "9".repeat(30))} 1") fails :bad_time
+  expect parse("RESULT r s {each("-1", "1s", "3600001", "9223372036854775807")}") fails :bad_wait
 }
 
 test "an intensity that can't be kept exactly is refused, and not rounded" {
@@ -16,7 +17,7 @@ test "an intensity that can't be kept exactly is refused, and not rounded" {
 
 test "an intensity may have a sign, a fraction and an exponent" {
   expect parse("BLANK r 7  -1.5 +2\t1e-06 1e12")
-    == :blank("r", Scan { time: 7, intensities: [-1.5, 2, 0.000001, 1_000_000_000_000] })
+    == :command(:blank("r", Scan { time: 7, intensities: [-1.5, 2, 0.000001, 1_000_000_000_000] }))
 }
 
 test "a reply's numbers have no trailing zeros" {

@@ -1,12 +1,11 @@
 // Handles one connection: it reads each line, passes the request to the owner, and sends the reply.
-import error
 import logging
 import net
 import tasks
 import server/listener
+import ./lab { Reply }
 import ./owner
 import ./protocol
-import ./refusal { Refusal }
 
 // The most channels, each with the longest intensity, take 177 KiB.
 const max_line_size = 256 << 10
@@ -26,21 +25,23 @@ pub fn handle_connection(edit connection: listener.Connection) {
     line = connection.read_line(max_line_size)
     if line.trim().is_empty() { continue }
 
-    reply = owner.ask(protocol.parse(line)) catch e {
-      match e {
-        Refusal(refusal) => :refused(refusal)
-        error.Error(failure) => {
-          // The request may have been carried out, so no reply would be truthful.
-          logging.error("a request got no answer", [("cause", "{failure}")])
-          fail listener.EndReason.aborted
-        }
-      }
-    }
-
+    reply = respond(edit connection, line)
     connection.send(protocol.format(reply))
 
     // The client may be speaking another protocol, so its later lines mustn't run as commands.
     if reply is :refused(:unknown_command) { return }
+  }
+}
+
+fn respond(edit connection: listener.Connection, line: [u8]) -> Reply {
+  request = protocol.parse(line) catch refusal { return :refused(refusal) }
+
+  // The replies to the client's earlier lines mustn't be held back while this one waits.
+  if request is :result(_, _, wait) and wait > 0s { connection.flush() }
+  owner.ask(request) catch failure {
+    // The request may have been carried out, so no reply would be truthful.
+    logging.error("a request got no answer", [("cause", "{failure}")])
+    fail listener.EndReason.aborted
   }
 }
 
