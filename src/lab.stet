@@ -3,6 +3,7 @@ must only panic explicitly
 
 import ./refusal { Refusal }
 import ./run { Outcome, Run }
+import ./run_log
 import ./scan { ChannelCount, Name, Scan }
 
 pub type Command =
@@ -35,12 +36,31 @@ fn Lab.apply(edit self, take command: Command) -> Reply {
       :done
     }
     :sample(name, sample, scan) => {
-      _ = @run_to_edit(name).add_sample(sample, scan)
+      edit run = @run_to_edit(name)
+      released = run.add_sample(sample, scan)
+      run_log.releases(name, run, released)
       :done
     }
-    :blank(name, scan) => :released(@run_to_edit(name).add_blank(scan).size)
-    :close(name) => :released(@run_to_edit(name).close().size)
+    :blank(name, scan) => {
+      edit run = @run_to_edit(name)
+      released = run.add_blank(scan)
+      run_log.blank(name, scan)
+      run_log.releases(name, run, released)
+      :released(released.size)
+    }
+    :close(name) => :released(close_run(name, edit @run_to_edit(name)))
   }
+}
+
+pub fn Lab.close_all(edit self) {
+  for name, edit run in @runs { _ = close_run(name, edit run) }
+}
+
+// Returns the number of samples that it flagged.
+fn close_run(name: Name, edit run: Run) -> Size {
+  released = run.close()
+  run_log.releases(name, run, released)
+  released.size
 }
 
 fn Lab.run_to_edit(edit self, name: Name) -> edit Run fails Refusal {

@@ -199,3 +199,45 @@ test "a shutdown ends a wait as pending" {
     expect receive("script") == "PENDING"
   })
 }
+
+// ## The log
+
+test "each blank, correction and flag is logged once, however often it's asked for" {
+  with_server(() => {
+    since = checkpoint()
+    hold_sample()
+    _ = send("instrument", "BLANK r 100 6\nBLANK r 100 7\nSAMPLE r t 100 9\nSAMPLE r u 101 8")
+    _ = send("chemist", "CLOSE r\nCLOSE r\nRESULT r s\nRESULT r s\nRESULT r u")
+    send_sigterm()
+    expect since.log_lines().filter(line => line.contains(" run=")) == [
+      `info: blank run="r" time=0 drift="2"`,
+      `info: blank run="r" time=100 drift="6"`,
+      `info: corrected run="r" sample="s" time=50 raw="100" before=0 after=100 correction="4"`,
+      `info: corrected run="r" sample="t" time=100 raw="9" before=100 after=100 correction="6"`,
+      `warn: unbracketed run="r" sample="u" time=101 raw="8"`,
+    ]
+  })
+}
+
+test "a shutdown flags the samples that are still held" {
+  with_server(() => {
+    hold_sample()
+    since = checkpoint()
+    send_sigterm()
+    expect since.was_logged(`unbracketed run="r" sample="s" time=50 raw="100"`)
+  })
+}
+
+test "the log has a wide scan's first 32 channels in full, and says if there are more" {
+  (channels, ending) = each((32, ""), (33, " ..."), (100, " ..."))
+  longest = "-999999999999.999999"
+  with_server(() => {
+    since = checkpoint()
+    values = " {longest}".repeat(channels)
+    expect send("instrument", "OPEN r {channels}\nBLANK r 0{values}\nSAMPLE r s 0{values}")
+      == "OK\nOK 0\nOK"
+
+    shown = "{longest} ".repeat(31) + longest + ending
+    for field in ["drift", "raw", "correction"] { expect since.was_logged("{field}=\"{shown}\"") }
+  })
+}

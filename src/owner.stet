@@ -35,6 +35,7 @@ pub fn serve() {
   }
 
   Requests.close()
+  lab.close_all()  // The runs end with the process, so the log has to account for what's held.
 }
 
 fn time_to_next_check(waiters: [Waiter]) -> Duration {
