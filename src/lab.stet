@@ -11,6 +11,7 @@ pub type Command =
   | sample(run: Name, sample: Name, scan: Scan)
   | blank(run: Name, scan: Scan)
   | close(run: Name)
+  | forget(run: Name)
 
 pub type Reply = done | released(count: Size) | outcome(Outcome) | refused(Refusal)
 
@@ -49,7 +50,25 @@ fn Lab.apply(edit self, take command: Command) -> Reply {
       :released(released.size)
     }
     :close(name) => :released(close_run(name, edit @run_to_edit(name)))
+    :forget(name) => {
+      @forget(name)
+      :done
+    }
   }
+}
+
+fn Lab.forget(edit self, name: Name) {
+  claim succeeds == ((old @runs).get(name) is some(run) and run.is_closed)
+  claim if succeeds { not @runs.has(name) }
+
+  // No sample is discarded before it has been released.
+  claim every other, run in old @runs {
+    @runs.has(other) or every _, sample in run.samples { sample.status is not :held }
+  }
+
+  run = @runs.get(name) else fail Refusal.no_such_run
+  if not run.is_closed { fail Refusal.run_open }
+  @runs.swap_remove(name)
 }
 
 pub fn Lab.close_all(edit self) {

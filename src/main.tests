@@ -82,6 +82,16 @@ test "when a close races with a blank, just one of them releases the sample" {
   })
 }
 
+test "only a closed run can be forgotten, and then its name is free" {
+  with_server(() => {
+    hold_sample()
+    expect send("chemist", "FORGET r").starts_with("ERR run_open ")
+    expect send("chemist", "CLOSE r\nFORGET r") == "OK 1\nOK"
+    expect send("chemist", "RESULT r s").starts_with("ERR no_such_run ")
+    hold_sample()
+  })
+}
+
 test "a scan whose line is cut off isn't taken" {
   with_server(() => {
     hold_sample()
@@ -186,6 +196,15 @@ test "requests that race with the blank don't miss it" {
     lines = ["RESULT r s", "BLANK r 100 6", "RESULT r s"]
     replies = simulate(only: [], () => tasks.map_index(3, i => send("client-{i}", lines[i])))
     expect replies == ["CORRECTED 0 100 96", "OK 1", "CORRECTED 0 100 96"]
+  })
+}
+
+test "a waiting request gets its result, even if the run is forgotten straight afterward" {
+  with_server(() => {
+    hold_sample()
+    expect send("script", "RESULT r s") == ""
+    expect simulate(only: [], () => send("chemist", "CLOSE r\nFORGET r")) == "OK 1\nOK"
+    expect receive("script") == "UNBRACKETED 100"
   })
 }
 

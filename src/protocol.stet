@@ -25,7 +25,8 @@ fn parse_command(words: [Str]) -> Command {
       :sample(parse_name(run), parse_name(sample), parse_scan(time, words[4..]))
     ["BLANK", run, time, ..] => :blank(parse_name(run), parse_scan(time, words[3..]))
     ["CLOSE", run] => :close(parse_name(run))
-    ["OPEN" | "SAMPLE" | "BLANK" | "CLOSE", ..] => fail Refusal.bad_arguments
+    ["FORGET", run] => :forget(parse_name(run))
+    ["OPEN" | "SAMPLE" | "BLANK" | "CLOSE" | "FORGET", ..] => fail Refusal.bad_arguments
     else => fail Refusal.unknown_command
   }
 }

@@ -10,6 +10,7 @@ pub table Refusal | explanation: Str {
   no_such_run     | "no run has that name"
   run_exists      | "a run already has that name"
   run_closed      | "the run is closed"
+  run_open        | "the run has to be closed first"
   wrong_channels  | "the scan doesn't have one intensity for each of the run's channels"
   sample_exists   | "the run already has a sample with that name"
   blank_exists    | "the run already has a blank at that time"
