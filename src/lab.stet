@@ -1,10 +1,18 @@
 // All of the server's runs, and what each command does to them. Nothing here waits.
 must only panic explicitly
 
+import server/config
 import ./refusal { Refusal }
 import ./run { Outcome, Run }
 import ./run_log
 import ./scan { ChannelCount, Name, Scan }
+
+// This bounds how long one blank or close can keep the other connections waiting.
+const max_samples = 100_000
+
+// Blanks may use this much more memory than samples, so that what's held can still be corrected
+// once the server has stopped taking samples.
+const memory_kept_for_blanks = 8 << 20
 
 pub type Command =
   | open(run: Name, channels: ChannelCount)
@@ -33,17 +41,24 @@ fn Lab.apply(edit self, take command: Command) -> Reply {
   match take command {
     :open(name, channels) => {
       if @runs.has(name) { fail Refusal.run_exists }
+      check_memory(memory_kept_for_blanks)
       @runs[name] = Run(channels)
       :done
     }
     :sample(name, sample, scan) => {
       edit run = @run_to_edit(name)
+      if not run.samples.has(sample) {
+        if run.samples.size >= max_samples { fail Refusal.run_full }
+        check_memory(memory_kept_for_blanks)
+      }
+
       released = run.add_sample(sample, scan)
       run_log.releases(name, run, released)
       :done
     }
     :blank(name, scan) => {
       edit run = @run_to_edit(name)
+      check_memory(0)
       released = run.add_blank(scan)
       run_log.blank(name, scan)
       run_log.releases(name, run, released)
@@ -55,6 +70,10 @@ fn Lab.apply(edit self, take command: Command) -> Reply {
       :done
     }
   }
+}
+
+fn check_memory(spare_bytes: Size) {
+  if not config.has_memory_for_growth(spare_bytes) { fail Refusal.server_full }
 }
 
 fn Lab.forget(edit self, name: Name) {

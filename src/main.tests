@@ -120,6 +120,15 @@ test "a bad argument leaves the connection open, and a line that isn't a command
   })
 }
 
+test "a line that's too long is refused whole" {
+  with_server(() => {
+    hold_sample()
+    reply = write_bytes("instrument", "BLANK r 100 6{" ".repeat(256 << 10)}\n", 1s)
+    expect reply.bytes().starts_with("ERR too_long ") and reply.is_closed()
+    expect send("script", "RESULT r s 0") == "PENDING"
+  })
+}
+
 test "a shutdown doesn't wait for an idle client" {
   with_server(() => {
     expect send("a", "OPEN r 1") == "OK"

@@ -1,0 +1,145 @@
+#!/usr/bin/env python3
+# Checks the built server for what a simulation can't show: real sockets, the largest sizes and a
+# full memory. It starts in an empty folder, with the program in PROGRAM and a free port in PORT.
+import os
+import random
+import socket
+import subprocess
+import time
+from contextlib import ExitStack, contextmanager
+from fractions import Fraction
+
+PORT = int(os.environ["PORT"])
+MAX_CHANNELS, MAX_SAMPLES, MAX_TIME, MAX_MILLIONTHS = 8192, 100_000, 10**15, 10**18
+
+
+class Client:
+    def __init__(self):
+        self.socket = socket.create_connection(("127.0.0.1", PORT), timeout=60)
+        self.replies = self.socket.makefile()
+
+    def __enter__(self):
+        return self
+
+    def __exit__(self, *_):
+        self.replies.close()
+        self.socket.close()
+
+    def send(self, *lines):
+        self.socket.sendall("".join(line + "\n" for line in lines).encode())
+
+    def receive(self):
+        return self.replies.readline().rstrip("\n")
+
+    def ask(self, line):
+        self.send(line)
+        return self.receive()
+
+    def expect(self, line, wanted):
+        reply = self.ask(line)
+        assert reply == wanted, f"{line[:60]}: {reply[:100]}"
+
+
+@contextmanager
+def server(memory):
+    command = [os.environ["PROGRAM"], "--listen", f"127.0.0.1:{PORT}"]
+    environment = {**os.environ, "STET_MEMORY": memory}
+    with open("log", "w") as log:
+        process = subprocess.Popen(command, env=environment, stdout=subprocess.PIPE, stderr=log)
+    try:
+        assert process.stdout.readline().startswith(b"listening on")
+        with Client() as client:
+            yield client
+        process.terminate()
+        assert process.wait(30) == 0
+    finally:
+        process.kill()
+
+
+def count_logged(text):
+    with open("log") as log:
+        return sum(text in line for line in log)
+
+
+def words(millionths):
+    return " ".join(
+        f"{'-' if n < 0 else ''}{abs(n) // 10**6}.{abs(n) % 10**6:06}" for n in millionths
+    )
+
+
+def widest_scans_match_exact_fractions():
+    rng = random.Random(1)
+    first, raw, last = (
+        [sign * MAX_MILLIONTHS]
+        + [rng.randint(-MAX_MILLIONTHS, MAX_MILLIONTHS) for _ in range(MAX_CHANNELS - 1)]
+        for sign in (1, -1, 1)
+    )
+    times = [0, 1, MAX_TIME // 2, rng.randrange(MAX_TIME), MAX_TIME]
+    with server("1G") as client:
+        client.expect(f"OPEN r {MAX_CHANNELS}", "OK")
+        client.expect(f"BLANK r 0 {words(first)}", "OK 0")
+        for at in times:
+            client.expect(f"SAMPLE r {at} {at} {words(raw)}", "OK")
+        client.expect(f"BLANK r {MAX_TIME} {words(last)}", "OK 4")
+        for at in times:
+            share = Fraction(at, MAX_TIME)
+            wanted = [r - round(a + (b - a) * share) for a, r, b in zip(first, raw, last)]
+            reply = client.ask(f"RESULT r {at}").split()
+            assert reply[0] == "CORRECTED"
+            assert [Fraction(word) * 10**6 for word in reply[3:]] == wanted
+
+
+def one_blank_releases_a_full_run_to_many_waiting_clients():
+    with server("2G") as client, ExitStack() as clients:
+        client.expect("OPEN r 32", "OK")
+        client.expect("BLANK r 0" + " 0" * 32, "OK 0")
+        for start in range(1, MAX_SAMPLES, 1000):
+            client.send(*(f"SAMPLE r s{n} {n}" + " 7" * 32 for n in range(start, start + 1000)))
+            assert all(client.receive() == "OK" for _ in range(1000))
+        assert client.ask("SAMPLE r extra 1" + " 7" * 32).startswith("ERR run_full ")
+        assert client.ask("SAMPLE r s1 1" + " 7" * 32).startswith("ERR sample_exists ")
+
+        scripts = {n: clients.enter_context(Client()) for n in range(1, 201)}
+        for n, script in scripts.items():
+            script.send(f"RESULT r s{n} 60000")
+            script.socket.shutdown(socket.SHUT_WR)  # A script that's piped into nc does this.
+        client.expect("RESULT r s1 200", "PENDING")
+
+        client.expect(f"BLANK r {MAX_SAMPLES}" + f" {MAX_SAMPLES}" * 32, f"OK {MAX_SAMPLES}")
+        for n, script in scripts.items():
+            assert script.receive() == f"CORRECTED 0 {MAX_SAMPLES}" + f" {7 - n}" * 32
+    assert count_logged("info: corrected ") == MAX_SAMPLES
+
+
+def a_full_server_still_corrects_what_it_holds():
+    ones = " 1" * MAX_CHANNELS
+    with server("128M") as client:
+        client.expect(f"OPEN r {MAX_CHANNELS}", "OK")
+        client.expect(f"BLANK r 0{ones}", "OK 0")
+        held = 0
+        while (reply := client.ask(f"SAMPLE r s{held} 1{ones}")) == "OK":
+            held += 1
+        assert reply.startswith("ERR server_full ") and held > 500, (held, reply)
+
+        client.expect(f"BLANK r 2{ones}", f"OK {held}")
+        at = 3
+        while (reply := client.ask(f"BLANK r {at}{ones}")) == "OK 0":
+            at += 1
+        assert reply.startswith("ERR server_full "), reply
+        client.expect("RESULT r s0", "CORRECTED 0 2" + " 0" * MAX_CHANNELS)
+
+        client.expect("CLOSE r", "OK 0")
+        client.expect("FORGET r", "OK")
+        client.expect(f"OPEN q {MAX_CHANNELS}", "OK")
+        client.expect(f"SAMPLE q s 1{ones}", "OK")
+    assert count_logged("warn: unbracketed ") == 1
+
+
+for check in (
+    widest_scans_match_exact_fractions,
+    one_blank_releases_a_full_run_to_many_waiting_clients,
+    a_full_server_still_corrects_what_it_holds,
+):
+    began = time.monotonic()
+    check()
+    print(f"{check.__name__}: {time.monotonic() - began:.1f} s")
