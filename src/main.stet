@@ -2,6 +2,10 @@
 //
 // Holds a spectrometer's samples until blanks bracket them, and corrects them for the lamp's drift.
 // README.md describes the protocol.
+
+// A panic in the owner task would end the process, and every run with it.
+must only panic explicitly
+
 import cli
 import net
 import tasks

@@ -16,6 +16,10 @@ pub fn blank(run_name: Name, scan: Scan) {
 }
 
 pub fn releases(run_name: Name, run: Run, released: [Name]) {
+  proved require every name in released {
+    run.samples.get(name) is some(sample) and sample.status is not :held
+  }
+
   for name in released {
     sample = run.samples[name]
     var fields: List<(LogLine, LogLine)> = [
@@ -26,7 +30,7 @@ pub fn releases(run_name: Name, run: Run, released: [Name]) {
     ]
 
     match sample.status {
-      :held => panic("a released sample isn't held")
+      :held => never
       :unbracketed => logging.warn("unbracketed", fields)
       :corrected(before, after) => {
         (first, last) = (logged_part(run.blanks[before]), logged_part(run.blanks[after]))
