@@ -22,3 +22,23 @@
    never flagged or kept waiting.
 6. A request that waits gets its result when the sample is released, or "pending" when its time is
    up, and it holds up no other connection.
+
+## Other rules
+- Samples may arrive out of order, as long as none is earlier than the last blank. A blank releases
+  the held samples up to its own time, and later ones stay held.
+- A sample with the same time as a blank is bracketed by that blank alone, whichever arrives first.
+- A blank can't be withdrawn. After one with a mistaken time far in the future, open a new run.
+- A sample that's sent again gets `sample_exists`, whatever its contents, and the first one stands.
+- Releasing a sample doesn't depend on anyone asking for it, and asking doesn't use the result up.
+- A correction is rounded to the nearest millionth, and a tie to the even one. An intensity that
+  needs more than six decimal places is refused, and not rounded.
+- Closing a closed run succeeds, and flags nothing.
+- A connection's requests are answered in order, so a waiting `RESULT` holds up the lines after it.
+  Send the blank on another connection. The wait goes on if the client closes its sending side.
+- Commands are in upper case. A line ends in LF or CR LF, and an empty one gets no reply.
+- A connection is closed after a day of silence, or if one line takes over 30 seconds to arrive.
+- The log has a line for each blank, correction and flag, with the first 32 channels and then `...`
+  if there are more. It's no substitute for the results, since a reader that falls behind loses lines.
+- SIGTERM ends each wait with `PENDING`, and then logs the samples still held as unbracketed.
+- When memory is short, `OPEN` and `SAMPLE` get `server_full`, and a little later so does `BLANK`.
+  Results, closing and forgetting still work. No run is ever forgotten automatically.
