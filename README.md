@@ -62,8 +62,9 @@ These hold for a run, whatever scans it's given and in whatever order:
   drift is the mean halfway, is exact at a blank's own time, and is never outside the two blanks' drifts.
 - A sample with a blank on each side is corrected. One that can no longer get both is flagged, and
   keeps its raw intensities. Any other is pending, and a closed run has none pending.
-- A run takes a scan exactly when it's open, and the scan has the right number of channels, isn't
-  earlier than the last blank, and doesn't repeat a sample's name or a blank's time.
+- Within the limits on samples and memory, a run takes a scan exactly when it's open, and the scan has
+  the right number of channels, isn't earlier than the last blank, and doesn't repeat a sample's name
+  or a blank's time.
 - No scan is lost or altered and no released result changes, while the run is kept. Each sample is
   released at most once, and has been by the time the run is closed.
 - A run can't be forgotten while it holds a sample that hasn't been released.
