@@ -52,7 +52,57 @@ spec fn is_right(status: Status, time: Int, blanks: [Scan], is_closed: Bool) -> 
   }
 }
 
-pub fn Run.new(channels: ChannelCount) -> Run { Run { channels } }
+pub proof fn only_one_status_is_right(run: Run, time: Time, a: Status, b: Status) {
+  require is_right(a, time, run.blanks, run.is_closed), is_right(b, time, run.blanks, run.is_closed)
+
+  claim a == b
+}
+
+pub spec fn Run.is_new(self, channels: Int) -> Bool {
+  @channels == channels and @blanks.is_empty() and @samples.is_empty() and not @is_closed
+}
+
+pub fn Run.new(channels: ChannelCount) -> Run {
+  claim result.is_new(channels)
+
+  Run { channels }
+}
+
+// ## What each change does
+
+// These say all that a change does to a run. They can leave out the samples' statuses, since only
+// one status is right for each.
+
+pub spec fn adds_sample(before: Run, after: Run, name: Name, scan: Scan) -> Bool {
+  after.channels == before.channels
+    and after.is_closed == before.is_closed
+    and after.blanks == before.blanks
+    and (after.samples.get(name) is some(sample) and sample.scan == scan)
+    and every other: Name {
+      other == name or after.samples.get(other) == before.samples.get(other)
+    }
+}
+
+pub spec fn adds_blank(before: Run, after: Run, blank: Scan) -> Bool {
+  after.channels == before.channels
+    and after.is_closed == before.is_closed
+    and after.blanks == before.blanks + [blank]
+    and has_same_samples(before, after)
+}
+
+pub spec fn closes(before: Run, after: Run) -> Bool {
+  after.channels == before.channels
+    and after.is_closed
+    and after.blanks == before.blanks
+    and has_same_samples(before, after)
+}
+
+spec fn has_same_samples(before: Run, after: Run) -> Bool {
+  (every name, _ in after.samples { before.samples.has(name) })
+    and every name, was in before.samples {
+      after.samples.get(name) is some(now) and now.scan == was.scan
+    }
+}
 
 // ## Taking scans
 
@@ -73,10 +123,7 @@ fn Run.check_can_take(self, scan: Scan) {
 // the last blank, and otherwise none.
 pub fn Run.add_sample(edit self, name: Name, take scan: Scan) -> List<Name> {
   claim succeeds == ((old self).can_take(old scan) and not (old @samples).has(name))
-  claim if succeeds {
-    @samples.get(name) is some(sample) and sample.scan == old scan
-  }
-
+  claim if succeeds { adds_sample(old self, self, name, old scan) }
   claim if succeeds { lists_releases(result, old self, self) }
   claim if fails { identical(self, old self) }
 
@@ -93,7 +140,7 @@ pub fn Run.add_blank(edit self, take blank: Scan) -> List<Name> {
   claim succeeds
     == ((old self).can_take(old blank)
       and every other in old @blanks { other.time != (old blank).time })
-  claim if succeeds { @blanks == old @blanks + [old blank] }
+  claim if succeeds { adds_blank(old self, self, old blank) }
   claim if succeeds { lists_releases(result, old self, self) }
   claim if fails { identical(self, old self) }
 
@@ -107,7 +154,7 @@ pub fn Run.add_blank(edit self, take blank: Scan) -> List<Name> {
 
 // Flags the samples that are still held, and returns their names in order of arrival.
 pub fn Run.close(edit self) -> List<Name> {
-  claim @is_closed and @blanks == old @blanks
+  claim closes(old self, self)
   claim every _, sample in @samples { sample.status is not :held }
   claim lists_releases(result, old self, self)
 

@@ -72,6 +72,17 @@ test "closing a run flags only the samples that are held, and no scan can follow
   expect run.outcome("left") == :unbracketed([50])
 }
 
+test "a run stays open however many blanks it takes, with or without samples" {
+  has_samples = each(false, true)
+  var run = Run(1)
+  for time in 0..2_000 {
+    if has_samples and time % 100 == 0 { _ = run.add_sample("s{time}", at(time, 50)) }
+    _ = run.add_blank(at(time, 2))
+  }
+
+  expect run.blanks.size == 2_000 and not run.is_closed
+}
+
 // ## A plain model, written from the spec
 
 // With so few times, steps often tie or come out of order.
@@ -131,6 +142,9 @@ test "a run agrees with the model, and releases each sample once" (steps: List<S
       expect take_step(edit run, step) fails _
     }
 
+    expect run.is_closed == model.is_closed
+    expect run.blanks == model.blanks.map(blank => at(blank.time, Level(blank.value)))
+    expect run.samples.size == model.samples.size
     for i, sample in model.samples {
       outcome = model.outcome(sample)
       expect run.outcome("s{i}") == outcome
