@@ -7,10 +7,12 @@ import ./scan { Intensity, Level, Scan, Time }
 pub data Point { time: Time, drift: Intensity }
 
 // Whether `drift` is within half a millionth of the straight line through the two points.
+// If it's exactly half a millionth away, it has to be even.
 spec fn is_on_line(before: Point, after: Point, time: Int, drift: Level) -> Bool {
   span = after.time - before.time
   weighted = before.drift.units * (after.time - time) + after.drift.units * (time - before.time)
-  -span <= 2 * (drift.units * span - weighted) <= span
+  error = 2 * (drift.units * span - weighted)
+  -span <= error <= span and (span == 0 or -span < error < span or drift.units % 2 == 0)
 }
 
 // Returns the drift at `time`, to the nearest millionth. A tie goes to the even one.
@@ -45,7 +47,11 @@ pub fn correction(before: Scan, after: Scan, time: Time) -> List<Intensity> {
 
   claim result.size == before.intensities.size
   claim every channel, drift in result {
-    drift == interpolate(point(before, channel), point(after, channel), time)
+    drift == interpolate(
+      Point { time: before.time, drift: before.intensities[channel] },
+      Point { time: after.time, drift: after.intensities[channel] },
+      time,
+    )
   }
 
   List.filled_by(
