@@ -3,7 +3,7 @@ must only panic explicitly
 
 import server/config
 import ./refusal { Refusal }
-import ./run { Outcome, Run }
+import ./run { Outcome, Run, adds_blank, adds_sample, closes, reports }
 import ./run_log
 import ./scan { ChannelCount, Name, Scan }
 
@@ -25,16 +25,75 @@ pub type Reply = done | released(count: Size) | outcome(Outcome) | refused(Refus
 
 pub type Lab { runs: Map<Name, Run> = Map() }
 
-pub fn Lab.new() -> Lab { Lab {} }
+pub fn Lab.new() -> Lab {
+  claim result.runs.is_empty()
+
+  Lab {}
+}
 
 pub fn Lab.result(self, name: Name, sample: Name) -> Reply {
+  claim match @runs.get(name) {
+    none => result is :refused(:no_such_run)
+    some(run) => match run.samples.get(sample) {
+      none => result is :refused(:no_such_sample)
+      some(found) => result is :outcome(outcome) and reports(outcome, found, run.blanks)
+    }
+  }
+
   run = @runs.get(name) else return :refused(:no_such_run)
   outcome = run.outcome(sample) catch refusal { return :refused(refusal) }
   :outcome(outcome)
 }
 
 pub fn Lab.handle(edit self, take command: Command) -> Reply {
+  // A command leaves the other runs alone, and one that's refused changes nothing.
+  claim every other: Name {
+    other == (old command).run_name() or identical(@runs.get(other), (old @runs).get(other))
+  }
+
+  claim if result is :refused(_) { identical(self, old self) }
+
+  // It's carried out exactly when it's valid and there's memory for it.
+  claim (result is :refused(_))
+    == (not (old self).allows(old command) or config.has_memory_for_growth returned false)
+  claim result is :refused(_) or carries_out(old command, old self, self)
+
+  // Closing and forgetting don't depend on memory, so a full server can always be emptied.
+  claim if old command is :close(_) | :forget(_) { config.has_memory_for_growth never called }
+
   @apply(command) catch refusal { :refused(refusal) }
+}
+
+spec fn Command.run_name(self) -> Name {
+  match self {
+    :open(name, _) | :sample(name, _, _) | :blank(name, _) | :close(name) | :forget(name) => name
+  }
+}
+
+// The limit is README.md's, and is written out so that a slip in `max_samples` can't move it.
+spec fn Lab.allows(self, command: Command) -> Bool {
+  run = @runs.get(command.run_name()) else return command is :open(_, _)
+  match command {
+    :open(_, _) => false
+    :sample(_, sample, scan) =>
+      run.can_take(scan) and not run.samples.has(sample) and run.samples.size < 100_000
+    :blank(_, scan) => run.can_take(scan) and every blank in run.blanks { blank.time != scan.time }
+    :close(_) => true
+    :forget(_) => run.is_closed
+  }
+}
+
+// Whether the run that the command names was changed as it asks, and in no other way.
+spec fn carries_out(command: Command, before: Lab, after: Lab) -> Bool {
+  name = command.run_name()
+  now = after.runs.get(name) else return command is :forget(_)
+  was = before.runs.get(name) else return command is :open(_, channels) and now.is_new(channels)
+  match command {
+    :sample(_, sample, scan) => adds_sample(was, now, sample, scan)
+    :blank(_, scan) => adds_blank(was, now, scan)
+    :close(_) => closes(was, now)
+    :open(_, _) | :forget(_) => false
+  }
 }
 
 fn Lab.apply(edit self, take command: Command) -> Reply {

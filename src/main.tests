@@ -92,6 +92,20 @@ test "only a closed run can be forgotten, and then its name is free" {
   })
 }
 
+test "closing or forgetting a run leaves the others alone, whether they're open or closed" {
+  with_server(() => {
+    hold_sample()
+    for run in ["a", "b", "c"] {
+      expect send("chemist", "OPEN {run} 1\nSAMPLE {run} s 5 7\nCLOSE {run}") == "OK\nOK\nOK 1"
+    }
+
+    expect send("chemist", "FORGET b") == "OK"
+    expect send("chemist", "FORGET b").starts_with("ERR no_such_run ")
+    expect send("script", "RESULT a s\nRESULT c s\nRESULT r s 0")
+      == "UNBRACKETED 7\nUNBRACKETED 7\nPENDING"
+  })
+}
+
 test "a scan whose line is cut off isn't taken" {
   with_server(() => {
     hold_sample()

@@ -107,7 +107,7 @@ spec fn has_same_samples(before: Run, after: Run) -> Bool {
 // ## Taking scans
 
 // Whether a sample or a blank can follow the blanks so far.
-spec fn Run.can_take(self, scan: Scan) -> Bool {
+pub spec fn Run.can_take(self, scan: Scan) -> Bool {
   not @is_closed
     and scan.intensities.size == @channels
     and every blank in @blanks { blank.time <= scan.time }
@@ -221,7 +221,7 @@ pub fn Run.outcome(self, name: Name) -> Outcome {
   }
 }
 
-spec fn reports(outcome: Outcome, sample: Sample, blanks: [Scan]) -> Bool {
+pub spec fn reports(outcome: Outcome, sample: Sample, blanks: [Scan]) -> Bool {
   raw = sample.scan.intensities
   match sample.status {
     :held => outcome is :pending
