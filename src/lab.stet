@@ -3,7 +3,7 @@ must only panic explicitly
 
 import server/config
 import ./refusal { Refusal }
-import ./run { Outcome, Run, adds_blank, adds_sample, closes, reports }
+import ./run { Outcome, Run, adds_blank, adds_sample, closes, keeps_history, reports }
 import ./run_log
 import ./scan { ChannelCount, Name, Scan }
 
@@ -24,6 +24,13 @@ pub type Command =
 pub type Reply = done | released(count: Size) | outcome(Outcome) | refused(Refusal)
 
 pub type Lab { runs: Map<Name, Run> = Map() }
+  // Whatever is done to the lab, a run keeps its scans and results until it's closed and forgotten.
+  // `run_to_edit` only lends a run to another method, which then has to prove this.
+  claim every method except [run_to_edit] {
+    every name, was in old @runs {
+      if @runs.get(name) is some(now) { keeps_history(was, now) } else { was.is_closed }
+    }
+  }
 
 pub fn Lab.new() -> Lab {
   claim result.runs.is_empty()

@@ -26,18 +26,20 @@ pub type Run {
     is_right(sample.status, sample.scan.time, @blanks, @is_closed)
   }
 
-  // No scan is lost or altered, and nor is the status of a sample that has been released.
-  claim every method {
-    @channels == old @channels
-      and (@is_closed or not old @is_closed)
-      and @blanks.size >= (old @blanks).size
-      and (every i, blank in old @blanks { @blanks[i] == blank })
-      and every name, was in old @samples {
-        @samples.get(name) is some(now)
-          and now.scan == was.scan
-          and (was.status is :held or now.status == was.status)
-      }
-  }
+  claim every method { keeps_history(old self, self) }
+
+// No scan is lost or altered, and nor is the status of a sample that has been released.
+pub spec fn keeps_history(before: Run, after: Run) -> Bool {
+  after.channels == before.channels
+    and (after.is_closed or not before.is_closed)
+    and after.blanks.size >= before.blanks.size
+    and (every i, blank in before.blanks { after.blanks[i] == blank })
+    and every name, was in before.samples {
+      after.samples.get(name) is some(now)
+        and now.scan == was.scan
+        and (was.status is :held or now.status == was.status)
+    }
+}
 
 spec fn is_right(status: Status, time: Int, blanks: [Scan], is_closed: Bool) -> Bool {
   match status {
@@ -219,6 +221,13 @@ pub fn Run.outcome(self, name: Name) -> Outcome {
       :corrected(@blanks[before].time, @blanks[after].time, corrected)
     }
   }
+}
+
+// An outcome is worked out afresh each time, so this says that it comes out the same.
+pub proof fn released_outcome_never_changes(before: Run, after: Run, name: Name) {
+  require keeps_history(before, after), before.samples.has(name)
+
+  claim before.outcome(name) is :pending or after.outcome(name) == before.outcome(name)
 }
 
 pub spec fn reports(outcome: Outcome, sample: Sample, blanks: [Scan]) -> Bool {
