@@ -157,6 +157,11 @@ fn Lab.forget(edit self, name: Name) {
 }
 
 pub fn Lab.close_all(edit self) {
+  claim every name, was in old @runs { @runs.get(name) is some(now) and closes(was, now) }
+  claim every _, run in @runs {
+    every _, sample in run.samples { sample.status is not :held }
+  }
+
   for name, edit run in @runs { _ = close_run(name, edit run) }
 }
 

@@ -270,6 +270,49 @@ test "a shutdown flags the samples that are still held" {
   })
 }
 
+test "a shutdown ends every wait, and flags each held sample of every run once" {
+  with_server(() => {
+    expect send("instrument", "OPEN empty 1\nOPEN closed 1\nSAMPLE closed s 1 1\nCLOSE closed")
+      == "OK\nOK\nOK\nOK 1"
+    for run in ["a", "b", "c"] {
+      expect send("instrument", "OPEN {run} 1\nBLANK {run} 0 2\nSAMPLE {run} corrected 0 7")
+        == "OK\nOK 0\nOK"
+      expect send("instrument", "SAMPLE {run} s 5 8\nSAMPLE {run} t 6 9") == "OK\nOK"
+      expect send(run, "RESULT {run} t") == ""
+    }
+
+    since = checkpoint()
+    send_sigterm()
+    expect since.exit_codes() == [0]
+    for run in ["a", "b", "c"] { expect receive(run) == "PENDING" }
+    expect since.log_lines().filter(line => line.contains(" run=")) == [
+      `warn: unbracketed run="a" sample="s" time=5 raw="8"`,
+      `warn: unbracketed run="a" sample="t" time=6 raw="9"`,
+      `warn: unbracketed run="b" sample="s" time=5 raw="8"`,
+      `warn: unbracketed run="b" sample="t" time=6 raw="9"`,
+      `warn: unbracketed run="c" sample="s" time=5 raw="8"`,
+      `warn: unbracketed run="c" sample="t" time=6 raw="9"`,
+    ]
+  })
+}
+
+test "a sample that races with a shutdown is flagged if it was taken" {
+  with_server(() => {
+    hold_sample()
+    since = checkpoint()
+    replies = simulate(only: [], () => tasks.map_index(2, i => {
+      if i == 0 { return send("instrument", "SAMPLE r t 60 9") }
+      send_sigterm()
+      ""
+    }))
+
+    expect since.exit_codes() == [0]
+    expect replies[0] is "OK" | ""
+    expect since.log_lines().count(line => line.contains(`unbracketed run="r" sample="t" `))
+      == if replies[0] == "OK" { 1 } else { 0 }
+  })
+}
+
 test "the log has a wide scan's first 32 channels in full, and says if there are more" {
   (channels, ending) = each((32, ""), (33, " ..."), (100, " ..."))
   longest = "-999999999999.999999"

@@ -19,6 +19,10 @@ pub fn ask(take request: Request) -> Reply { mailbox.call(Requests, request) }
 
 // Answers requests until it's canceled.
 pub fn serve() {
+  // It ends by flagging what's held, and takes no command after that.
+  claim Lab.close_all called
+  claim before Lab.handle(_, _) { not Lab.close_all called }
+
   var lab = Lab.new(), waiters = List<Waiter>()
   while not tasks.is_canceled() {
     call = tasks.limit_waits(time_to_next_check(waiters), () => mailbox.receive(Requests))
