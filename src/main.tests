@@ -261,6 +261,20 @@ test "each blank, correction and flag is logged once, however often it's asked f
   })
 }
 
+test "the log has each channel's correction at the sample's own time, from its nearest blanks" {
+  with_server(() => {
+    expect send("instrument", "OPEN r 2\nBLANK r 0 90 90\nBLANK r 100 2 10") == "OK\nOK 0\nOK 0"
+    expect send("instrument", "SAMPLE r late 190 7 8\nSAMPLE r early 125 5 6") == "OK\nOK"
+    since = checkpoint()
+    expect send("instrument", "BLANK r 200 6 0") == "OK 2"
+    expect since.log_lines() == [
+      `info: blank run="r" time=200 drift="6 0"`,
+      `info: corrected run="r" sample="late" time=190 raw="7 8" before=100 after=200 correction="5.6 1"`,
+      `info: corrected run="r" sample="early" time=125 raw="5 6" before=100 after=200 correction="3 7.5"`,
+    ]
+  })
+}
+
 test "a shutdown flags the samples that are still held" {
   with_server(() => {
     hold_sample()
