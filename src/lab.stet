@@ -3,7 +3,9 @@ must only panic explicitly
 
 import server/config
 import ./refusal { Refusal }
-import ./run { Outcome, Run, adds_blank, adds_sample, closes, keeps_history, reports }
+import ./run {
+  Outcome, Run, adds_blank, adds_sample, closes, keeps_history, lists_releases, reports,
+}
 import ./run_log
 import ./scan { ChannelCount, Name, Scan }
 
@@ -67,6 +69,29 @@ pub fn Lab.handle(edit self, take command: Command) -> Reply {
 
   // Closing and forgetting don't depend on memory, so a full server can always be emptied.
   claim if old command is :close(_) | :forget(_) { config.has_memory_for_growth never called }
+
+  // The log is given just the samples that this releases, and a reply's count is how many they are.
+  claim run_log.releases.calls.size
+    == if result is :refused(_) or old command is :open(_, _) | :forget(_) { 0 } else { 1 }
+  claim every run_log.releases(name, run, released) returned _ {
+    name == (old command).run_name()
+      and ((old @runs).get(name) is some(was) and lists_releases(released, was, run))
+      and (@runs.get(name) is some(now) and identical(now, run))
+      and if old command is :sample(_, _, _) {
+        result is :done
+      } else {
+        result == :released(released.size)
+      }
+  }
+
+  claim if old command is :open(_, _) | :forget(_) { result is :done | :refused(_) }
+
+  // The log is given each blank that's taken, and no other.
+  claim if old command is :blank(name, scan) and result is not :refused(_) {
+    run_log.blank(name, scan) called and run_log.blank.calls.size == 1
+  } else {
+    run_log.blank never called
+  }
 
   @apply(command) catch refusal { :refused(refusal) }
 }
@@ -160,6 +185,13 @@ pub fn Lab.close_all(edit self) {
   claim every name, was in old @runs { @runs.get(name) is some(now) and closes(was, now) }
   claim every _, run in @runs {
     every _, sample in run.samples { sample.status is not :held }
+  }
+
+  // The log is given all that this flags.
+  claim every name, was in old @runs {
+    any run_log.releases(logged, run, released) returned _ {
+      logged == name and closes(was, run) and lists_releases(released, was, run)
+    }
   }
 
   for name, edit run in @runs { _ = close_run(name, edit run) }

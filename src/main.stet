@@ -11,8 +11,14 @@ import net
 import tasks
 import server/listener
 import server/mailbox
+import ./lab { Lab }
 import ./owner
+import ./run_log
 import ./talk
+
+// These two prove what they give the log, so nothing else may give it a blank or a release.
+claim never uses run_log.blank except [Lab.handle]
+claim never uses run_log.releases except [Lab.handle, Lab.close_all]
 
 data Options is cli.Cli {
   listen: net.Address,  // where instruments and bench scripts connect

@@ -169,7 +169,7 @@ spec fn is_released(samples: Map<Name, Sample>, name: Name) -> Bool {
 }
 
 // Whether `names` has each sample that was released between the two states once, and no others.
-spec fn lists_releases(names: [Name], before: Run, after: Run) -> Bool {
+pub spec fn lists_releases(names: [Name], before: Run, after: Run) -> Bool {
   (every i in 0..names.size, j in 0..i { names[j] != names[i] }) and every name: Name {
     names.has(name) == (is_released(after.samples, name) and not is_released(before.samples, name))
   }
