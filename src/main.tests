@@ -194,6 +194,33 @@ test "a wait ends as pending when its time is up, and the sample is still held" 
   })
 }
 
+test "each wait ends at its own time or with its own sample, while other clients keep asking" {
+  with_server(() => {
+    hold_sample()
+    expect send("instrument", "SAMPLE r t 80 100\nOPEN q 1\nSAMPLE q s 50 7") == "OK\nOK\nOK"
+    for (run, sample) in [("r", "s"), ("r", "t"), ("q", "s")] {
+      expect send("{run}-{sample}", "RESULT {run} {sample} 60000") == ""
+    }
+
+    started = checkpoint().at
+    expect send("hasty", "RESULT r s 4000") == ""
+    while checkpoint().at - started < 3_800 {
+      expect receive("hasty") == ""
+      expect send("busy", "RESULT r s 0") == "PENDING"
+    }
+
+    wait(Duration.from_ms(started + 4_000 - checkpoint().at))
+    expect receive("hasty") == "PENDING"
+
+    expect send("instrument", "BLANK r 50 6") == "OK 1"
+    expect [receive("r-s"), receive("r-t"), receive("q-s")] == ["CORRECTED 50 50 94", "", ""]
+    expect send("chemist", "CLOSE q") == "OK 1"
+    expect [receive("r-s"), receive("r-t"), receive("q-s")] == ["", "", "UNBRACKETED 7"]
+    expect send("instrument", "BLANK r 100 1") == "OK 1"
+    expect [receive("r-s"), receive("r-t"), receive("q-s")] == ["", "CORRECTED 50 100 97", ""]
+  })
+}
+
 test "the replies before a wait are sent at once, and those after it keep their order" {
   with_server(() => {
     hold_sample()

@@ -23,6 +23,11 @@ pub fn serve() {
   claim Lab.close_all called
   claim before Lab.handle(_, _) { not Lab.close_all called }
 
+  // No command, such as one that forgets the run, comes between a release and its waiters.
+  claim before Lab.handle(_, _) {
+    after Lab.handle(_, _) returned _ { answer_waiters called }
+  }
+
   var lab = Lab.new(), waiters = List<Waiter>()
   while not tasks.is_canceled() {
     call = tasks.limit_waits(time_to_next_check(waiters), () => mailbox.receive(Requests))
@@ -34,7 +39,6 @@ pub fn serve() {
       }
     }
 
-    // This follows every request, so a later one can't come between a release and its waiters.
     answer_waiters(edit waiters, lab)
   }
 
@@ -43,17 +47,62 @@ pub fn serve() {
 }
 
 fn time_to_next_check(waiters: [Waiter]) -> Duration {
+  // The owner never plans to sleep past anyone's deadline.
+  claim every waiter in waiters {
+    last Clock.monotonic returned now and result <= waiter.deadline - now
+  }
+
   first = waiters.min_by(waiter => waiter.deadline) else return forever
   min(first.deadline - Clock.monotonic(), shutdown_check_interval)
 }
 
 fn answer_waiters(edit waiters: List<Waiter>, lab: Lab) {
+  // No request is dropped: it either goes on waiting, or is answered.
+  claim every waiter in old waiters { waiters.has(waiter) or Requests.reply(waiter.ticket) called }
+
+  // Nobody is kept waiting for a sample that has been released, or once their time is up.
+  claim every waiter in waiters {
+    lab.result(waiter.run, waiter.sample) is :outcome(:pending)
+      and last Clock.monotonic returned time
+      and time < waiter.deadline
+  }
+
+  // An answer is its own sample's result, and only a shutdown makes it "pending" early.
+  claim before Requests.reply(ticket, given) {
+    any waiter in old waiters {
+      ticket == waiter.ticket
+        and given == lab.result(waiter.run, waiter.sample)
+        and (given is not :outcome(:pending)
+          or listener.is_draining returned true
+          or (last Clock.monotonic returned time and time >= waiter.deadline))
+    }
+  }
+
   now = Clock.monotonic()
   is_draining = listener.is_draining()
-  waiters.retain(waiter => {
+
+  // This is `retain`, written out so that the proof can follow the replies.
+  var kept = 0
+  for at in 0..waiters.size {
+    invariant kept <= at and waiters.size == (old waiters).size
+    invariant every i in at..waiters.size { waiters[i] == (old waiters)[i] }
+    invariant every seen in (old waiters)[..at] {
+      waiters[..kept].has(seen) or Requests.reply(seen.ticket) called
+    }
+
+    invariant every seen in waiters[..kept] {
+      lab.result(seen.run, seen.sample) is :outcome(:pending) and now < seen.deadline
+    }
+
+    waiter = waiters[at]
     reply = lab.result(waiter.run, waiter.sample)
-    keeps_waiting = reply is :outcome(:pending) and now < waiter.deadline and not is_draining
-    if not keeps_waiting { Requests.reply(waiter.ticket, reply) }
-    keeps_waiting
-  })
+    if reply is :outcome(:pending) and now < waiter.deadline and not is_draining {
+      if kept < at { waiters.swap(kept, at) }
+      kept += 1
+    } else {
+      Requests.reply(waiter.ticket, reply)
+    }
+  }
+
+  waiters.truncate(kept)
 }
