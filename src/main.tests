@@ -1,7 +1,9 @@
 // These tests run the real main on a simulated network and clock, so a wait takes no time and a
 // race can be repeated.
+import random
 import tasks
 import server/scenarios { checkpoint, close, send_sigterm, wait, write_bytes }
+import ./model { Model, Reading, Step }
 
 with scenarios
 
@@ -365,5 +367,68 @@ test "the log has a wide scan's first 32 channels in full, and says if there are
 
     shown = "{longest} ".repeat(31) + longest + ending
     for field in ["drift", "raw", "correction"] { expect since.was_logged("{field}=\"{shown}\"") }
+  })
+}
+
+// ## Against a plain model
+
+const run_names: List<Text> = ["a", "b", "c"]
+const sample_names: List<Text> = ["s", "t", "u", "v", "w"]
+
+// Most steps are scans near the run's last blank, so runs get long, and times often tie or are too
+// early. Blanks are at most 6 ms apart and values are multiples of 60, so no correction is rounded.
+fn random_step(edit rng: random.Rng, last_blank_time: Int) -> Step {
+  sample = sample_names[rng.below(sample_names.size)]
+  reading = Reading {
+    time: max(last_blank_time + rng.below(8) - 1, 0),
+    values: List.filled_by(if rng.below(10) == 0 { 1 } else { 2 }, _ => 60 * (rng.below(99) - 49)),
+  }
+
+  match rng.below(20) {
+    0 => :close
+    1..=2 => :forget
+    3..=5 => :open(reading.values.size)
+    6..=7 => :result(sample)
+    8..=12 => :blank(reading)
+    else => :sample(sample, reading)
+  }
+}
+
+// Sends the lines, and returns their replies with each refusal cut down to "ERR" and its code.
+fn replies_to(lines: [Text]) -> List<Text> {
+  send("client", lines.join("\n")).lines().map(reply => {
+    if reply.starts_with("ERR ") { reply.words().list()[..2].join(" ") } else { copy reply }
+  })
+}
+
+test "the server's replies and log agree with the model, over several runs" (seed: u64) {
+  with_server(() => {
+    var rng = random.new(seed), lab = Model()
+    var lines = List<Text>(), replies = List<Text>(), log = List<Text>()
+    for _ in 0..120 {
+      run = run_names[rng.below(run_names.size)]
+      step = random_step(edit rng, lab.last_blank_time(run) else 0)
+
+      // Each step is followed by asking for all the samples of some run.
+      asked = run_names[rng.below(run_names.size)]
+      for (name, next) in [(run, step)] + sample_names.map(sample => (asked, Step.result(sample))) {
+        effect = lab.take_step(name, next)
+        lines.push(model.line(name, next))
+        replies.push(effect.reply)
+        log.append(effect.log)
+      }
+    }
+
+    since = checkpoint()
+    got = replies_to(lines)
+    expect got.size == replies.size
+    for i, line in lines { expect (line, got[i]) == (line, replies[i]) }
+    expect since.log_lines() == log
+
+    // A shutdown logs what closing every run would, in any order.
+    stopping = checkpoint()
+    send_sigterm()
+    flagged = run_names.flat_map(run => lab.take_step(run, :close).log)
+    expect stopping.log_lines().filter(line => line.contains(" run=")).sorted() == flagged.sorted()
   })
 }
