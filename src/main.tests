@@ -145,6 +145,42 @@ test "a line that's too long is refused whole" {
   })
 }
 
+test "a line may have 256 KiB, and not a byte more" {
+  with_server(() => {
+    hold_sample()
+    expect send("a", "BLANK r 100 6".pad_end((256 << 10) + 1)).starts_with("ERR too_long ")
+    expect send("b", "BLANK r 100 6".pad_end(256 << 10)) == "OK 1"
+  })
+}
+
+test "an empty line gets no reply, and the connection goes on" {
+  with_server(() => {
+    expect write_bytes("a", "\n\r\n \t\nOPEN r 1\r\n\n", 1s).bytes() == "OK\n"
+  })
+}
+
+test "a connection is closed after a day of silence, and its samples are still held" {
+  with_server(() => {
+    hold_sample()
+    wait(24h - 1m)
+    expect not write_bytes("instrument", "", 10ms).is_closed()
+    wait(2m)
+    expect write_bytes("instrument", "", 10ms).is_closed()
+    expect send("script", "RESULT r s 0") == "PENDING"
+  })
+}
+
+test "a line may take 30 seconds to arrive, and one that takes longer isn't taken" {
+  (delay, result) = each((29s, "CORRECTED 0 100 96"), (31s, "PENDING"))
+  with_server(() => {
+    hold_sample()
+    _ = write_bytes("instrument", "BLANK r 100 6", 10ms)
+    wait(delay)
+    expect write_bytes("instrument", "\n", 1s).is_closed() == (delay > 30s)
+    expect send("script", "RESULT r s 0") == result
+  })
+}
+
 test "a shutdown doesn't wait for an idle client" {
   with_server(() => {
     expect send("a", "OPEN r 1") == "OK"
@@ -229,6 +265,27 @@ test "the replies before a wait are sent at once, and those after it keep their 
     expect send("script", "OPEN q 1\nRESULT r s\nCLOSE q") == "OK"
     expect send("instrument", "BLANK r 100 6") == "OK 1"
     expect receive("script") == "CORRECTED 0 100 96\nOK 0"
+  })
+}
+
+test "the time that a wait takes doesn't count against a line that's arriving behind it" {
+  with_server(() => {
+    hold_sample()
+    expect write_bytes("script", "RESULT r s 60000\nCLO", 1s).bytes() == ""
+    wait(60s)
+    expect receive("script") == "PENDING"
+    expect send("script", "SE r") == "OK 1"
+  })
+}
+
+test "a client that doesn't read its results holds up nobody else" {
+  with_server(() => {
+    values = " 123456789.123456".repeat(1_000)
+    expect send("instrument", "OPEN wide 1000\nSAMPLE wide s 0{values}") == "OK\nOK"
+    expect send("stalled", "RESULT wide s\n".repeat(50)) == ""
+    expect send("instrument", "CLOSE wide") == "OK 1"
+    wait(1s)
+    hold_sample()
   })
 }
 

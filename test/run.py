@@ -120,12 +120,15 @@ def a_full_server_still_corrects_what_it_holds():
         while (reply := client.ask(f"SAMPLE r s{held} 1{ones}")) == "OK":
             held += 1
         assert reply.startswith("ERR server_full ") and held > 500, (held, reply)
+        assert client.ask(f"SAMPLE r s0 1{ones}").startswith("ERR sample_exists ")
+        assert client.ask(f"RESULT r s{held}").startswith("ERR no_such_sample ")
 
         client.expect(f"BLANK r 2{ones}", f"OK {held}")
         at = 3
         while (reply := client.ask(f"BLANK r {at}{ones}")) == "OK 0":
             at += 1
         assert reply.startswith("ERR server_full "), reply
+        assert client.ask("OPEN q 1").startswith("ERR server_full ")
         client.expect("RESULT r s0", "CORRECTED 0 2" + " 0" * MAX_CHANNELS)
 
         client.expect("CLOSE r", "OK 0")
@@ -135,10 +138,30 @@ def a_full_server_still_corrects_what_it_holds():
     assert count_logged("warn: unbracketed ") == 1
 
 
+def a_connection_with_no_room_is_told_so():
+    with server("64M") as client, ExitStack() as clients:
+        client.expect("OPEN r 1", "OK")
+        for _ in range(200):
+            reply = clients.enter_context(Client()).ask("RESULT r s")
+            if not reply.startswith("ERR no_such_sample "):
+                break
+        assert reply.startswith("ERR busy "), reply
+        client.expect("CLOSE r", "OK 0")
+
+
+def a_second_server_cannot_take_the_port():
+    with server("64M") as client:
+        command = [os.environ["PROGRAM"], "--listen", f"127.0.0.1:{PORT}"]
+        assert subprocess.run(command, capture_output=True, timeout=60).returncode == 1
+        client.expect("OPEN r 1", "OK")
+
+
 for check in (
     widest_scans_match_exact_fractions,
     one_blank_releases_a_full_run_to_many_waiting_clients,
     a_full_server_still_corrects_what_it_holds,
+    a_connection_with_no_room_is_told_so,
+    a_second_server_cannot_take_the_port,
 ):
     began = time.monotonic()
     check()
