@@ -187,7 +187,8 @@ pub fn Lab.close_all(edit self) {
     every _, sample in run.samples { sample.status is not :held }
   }
 
-  // The log is given all that this flags.
+  // The log is given all that this flags, once.
+  claim run_log.releases.calls.size == (old @runs).size
   claim every name, was in old @runs {
     any run_log.releases(logged, run, released) returned _ {
       logged == name and closes(was, run) and lists_releases(released, was, run)

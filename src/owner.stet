@@ -19,6 +19,8 @@ pub fn ask(take request: Request) -> Reply { mailbox.call(Requests, request) }
 
 // Answers requests until it's canceled.
 pub fn serve() {
+  claim Lab.new.calls.size <= 1  // Starting again with an empty lab would lose every run.
+
   // It ends by flagging what's held, and takes no command after that.
   claim Lab.close_all called
   claim before Lab.handle(_, _) { not Lab.close_all called }
