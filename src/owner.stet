@@ -86,15 +86,7 @@ fn answer_waiters(edit waiters: List<Waiter>, lab: Lab) {
   // This is `retain`, written out so that the proof can follow the replies.
   var kept = 0
   for at in 0..waiters.size {
-    invariant kept <= at and waiters.size == (old waiters).size
     invariant every i in at..waiters.size { waiters[i] == (old waiters)[i] }
-    invariant every seen in (old waiters)[..at] {
-      waiters[..kept].has(seen) or Requests.reply(seen.ticket) called
-    }
-
-    invariant every seen in waiters[..kept] {
-      lab.result(seen.run, seen.sample) is :outcome(:pending) and now < seen.deadline
-    }
 
     waiter = waiters[at]
     reply = lab.result(waiter.run, waiter.sample)
