@@ -22,6 +22,7 @@
    never flagged or kept waiting.
 6. A request that waits gets its result when the sample is released, or "pending" when its time is
    up, and it holds up no other connection.
+7. A command changes only the run that it names, and only as it asks. A refused one changes nothing.
 
 ## Other rules
 - Samples may arrive out of order, as long as none is earlier than the last blank. A blank releases
@@ -29,6 +30,8 @@
 - A sample with the same time as a blank is bracketed by that blank alone, whichever arrives first.
 - A blank can't be withdrawn. After one with a mistaken time far in the future, open a new run.
 - A sample that's sent again gets `sample_exists`, whatever its contents, and the first one stands.
+- A scan that's wrong in several ways gets the first of `run_closed`, `wrong_channels`, `too_early`
+  and `blank_exists`. `run_full` and `server_full` come before those.
 - Releasing a sample doesn't depend on anyone asking for it, and asking doesn't use the result up.
 - A correction is rounded to the nearest millionth, and a tie to the even one. An intensity that
   needs more than six decimal places is refused, and not rounded.

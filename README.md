@@ -56,20 +56,57 @@ intensity is from -10^12 to 10^12, with up to six decimal places. A run has up t
 100,000 samples.
 
 ## What's proved
-These hold for a run, whatever scans it's given and in whatever order:
+The proofs start at a request that has been parsed, and end at a reply or a log line that has yet to
+be written out as text.
+
+**For a run,** whatever scans it's given and in whatever order:
 - A sample is corrected only by the nearest blank at or before its time and the nearest at or after it.
-- Each corrected intensity is the raw one less the straight-line drift, to the nearest millionth. That
-  drift is the mean halfway, is exact at a blank's own time, and is never outside the two blanks' drifts.
+- Each corrected intensity is the raw one less the straight-line drift. That drift is rounded to the
+  nearest millionth, and a tie to the even one. It's the mean halfway, is exact at a blank's own time,
+  and is never outside the two blanks' drifts.
 - A sample with a blank on each side is corrected. One that can no longer get both is flagged, and
   keeps its raw intensities. Any other is pending, and a closed run has none pending.
-- Within the limits on samples and memory, a run takes a scan exactly when it's open, and the scan has
-  the right number of channels, isn't earlier than the last blank, and doesn't repeat a sample's name
-  or a blank's time.
-- No scan is lost or altered and no released result changes, while the run is kept. Each sample is
-  released at most once, and has been by the time the run is closed.
-- A run can't be forgotten while it holds a sample that hasn't been released.
+- Each sample is released at most once, and has been by the time the run is closed.
+
+**For each command,** whatever runs the server has:
+- It does what it asks to the run that it names, and nothing more: a sample adds no blank, a blank adds
+  no sample, and neither closes the run. It leaves every other run alone.
+- A refused command changes nothing.
+- A valid command is only refused if the memory check fails, which `CLOSE` and `FORGET` never make, and
+  an invalid one always is. `OPEN` needs a free name, `CLOSE` a run, and `FORGET` a closed run. A scan
+  needs an open run and the right number of channels, can't be earlier than the last blank, and can't
+  repeat a sample's name or a blank's time. A run takes 100,000 samples and no more.
+- No scan is lost or altered and no released result changes, until the run is forgotten. It can't be
+  forgotten while it holds a sample that hasn't been released.
+- The number that `BLANK` or `CLOSE` answers with is how many samples it released.
+
+**For waits,** each time the server looks at the requests that are waiting:
+- None is dropped, and any answer is the result of the sample that was asked for.
+- None is left waiting if its sample has been released or its time is up. Only a shutdown makes one
+  `PENDING` before its time is up.
+- It looks between any two commands, so a `FORGET` can't overtake a request that's already waiting.
+
+**For the log and a shutdown:**
+- Each blank that's taken is handed to the log's code once. Each release gets one line, which is a
+  warning if the sample was flagged. A corrected sample's line is given the correction that its result
+  has, for the channels that are logged.
+- When the task that owns the runs is told to stop, it closes every run, flags and logs each sample
+  that's still held, and takes no more commands.
+
+The arithmetic of a correction can't panic, and the rest of the server's own code has no index or sum
+that can. Running out of memory isn't covered.
 
 ## What's only tested
-Reading requests and writing replies, passing each to the right run, waits and timeouts, clients that
-race, the log, shutdown, which way a rounding tie goes, and the limits on samples and memory. Runs are
-also compared with a plain model, and the built server with exact fractions at the largest sizes.
+- Reading requests and writing replies, getting each reply to its connection, and which code a refused
+  command gets.
+- Working out a wait's deadline, waking in time for it, and that a wait holds up no other connection.
+- A blank's log line, the other fields of a release's line, and how numbers are written.
+- That SIGTERM tells the owner task to stop, and clients that race with it or with each other.
+- When memory counts as short, and the limits on lines, connections and silence.
+
+A run, and the whole server's replies and log, are also compared with plain models, and the built
+server with exact fractions at the largest sizes.
+
+## What's checked at run time
+Each name, time, intensity, number of channels and wait is checked against its limits as it's read.
+Free memory is checked before each `OPEN`, new sample and blank.
