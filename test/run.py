@@ -149,6 +149,20 @@ def a_connection_with_no_room_is_told_so():
         client.expect("CLOSE r", "OK 0")
 
 
+def scripts_that_gave_up_waiting_do_not_lock_out_the_blank():
+    with server("64M") as client:  # This has room for 32 connections.
+        client.expect("OPEN r 1", "OK")
+        client.expect("BLANK r 0 2", "OK 0")
+        client.expect("SAMPLE r s 50 100", "OK")
+        for _ in range(40):
+            with Client() as script:
+                script.expect("RESULT r s 0", "PENDING")
+                script.send("RESULT r s 3600000")
+        with Client() as instrument:
+            instrument.expect("BLANK r 100 6", "OK 1")
+            instrument.expect("RESULT r s", "CORRECTED 0 100 96")
+
+
 def a_second_server_cannot_take_the_port():
     with server("64M") as client:
         command = [os.environ["PROGRAM"], "--listen", f"127.0.0.1:{PORT}"]
@@ -161,6 +175,7 @@ for check in (
     one_blank_releases_a_full_run_to_many_waiting_clients,
     a_full_server_still_corrects_what_it_holds,
     a_connection_with_no_room_is_told_so,
+    scripts_that_gave_up_waiting_do_not_lock_out_the_blank,
     a_second_server_cannot_take_the_port,
 ):
     began = time.monotonic()
