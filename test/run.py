@@ -3,7 +3,9 @@
 # full memory. It starts in an empty folder, with the program in PROGRAM and a free port in PORT.
 import os
 import random
+import select
 import socket
+import struct
 import subprocess
 import time
 from contextlib import ExitStack, contextmanager
@@ -22,6 +24,9 @@ class Client:
         return self
 
     def __exit__(self, *_):
+        self.close()
+
+    def close(self):
         self.replies.close()
         self.socket.close()
 
@@ -38,6 +43,9 @@ class Client:
     def expect(self, line, wanted):
         reply = self.ask(line)
         assert reply == wanted, f"{line[:60]}: {reply[:100]}"
+
+    def has_reply(self):
+        return bool(select.select([self.socket], [], [], 0)[0])
 
 
 @contextmanager
@@ -163,6 +171,51 @@ def scripts_that_gave_up_waiting_do_not_lock_out_the_blank():
             instrument.expect("RESULT r s", "CORRECTED 0 100 96")
 
 
+# Returns once the server has either answered the first of these requests or begun to wait.
+def ask_with_long_waits(script, samples, bystander):
+    script.send("RESULT r s0 0", *(f"RESULT r s{sample} 3600000" for sample in samples))
+    reply = script.socket.recv(len("PENDING\n"), socket.MSG_WAITALL)
+    assert reply == b"PENDING\n", reply
+    for _ in range(3):  # Requests are taken in order, so these come after the script's.
+        bystander.expect("RESULT r s0 0", "PENDING")
+
+
+def no_crowd_of_waits_keeps_out_a_client_that_would_end_them():
+    for seed in range(12):
+        rng = random.Random(seed)
+        megabytes = rng.choice([48, 64, 128])  # There's room for one connection in each 2 MB.
+        manners = rng.sample(["stays", "half-closes", "closes", "resets"], rng.randint(1, 4))
+        line, result = rng.choice(
+            [("BLANK r 100 6", "CORRECTED 0 100 {}"), ("CLOSE r", "UNBRACKETED {}")]
+        )
+        with server(f"{megabytes}M") as client, ExitStack() as clients:
+            client.expect("OPEN r 1", "OK")
+            client.expect("BLANK r 0 -6", "OK 0")  # So the drift is 0 at the samples' time.
+            for sample in range(5):
+                client.expect(f"SAMPLE r s{sample} 50 {sample}", "OK")
+
+            waiting = []
+            for _ in range(megabytes):
+                script = clients.enter_context(Client())
+                samples = rng.sample(range(5), rng.randint(1, 3))
+                ask_with_long_waits(script, samples, client)
+                manner = rng.choice(manners)
+                if manner == "resets":
+                    linger = struct.pack("ii", 1, 0)
+                    script.socket.setsockopt(socket.SOL_SOCKET, socket.SO_LINGER, linger)
+                if manner in ("closes", "resets") or script.has_reply():
+                    script.close()
+                    continue
+                if manner == "half-closes":
+                    script.socket.shutdown(socket.SHUT_WR)
+                waiting.append((script, samples))
+
+            clients.enter_context(Client()).expect(line, "OK 5")
+            for script, samples in waiting:
+                for sample in samples:
+                    assert script.receive() == result.format(sample), seed
+
+
 def a_second_server_cannot_take_the_port():
     with server("64M") as client:
         command = [os.environ["PROGRAM"], "--listen", f"127.0.0.1:{PORT}"]
@@ -175,6 +228,7 @@ for check in (
     one_blank_releases_a_full_run_to_many_waiting_clients,
     a_full_server_still_corrects_what_it_holds,
     a_connection_with_no_room_is_told_so,
+    no_crowd_of_waits_keeps_out_a_client_that_would_end_them,
     scripts_that_gave_up_waiting_do_not_lock_out_the_blank,
     a_second_server_cannot_take_the_port,
 ):
