@@ -21,7 +21,7 @@
 5. A sample without a blank on each side is never passed off as corrected, and one that has both is
    never flagged or kept waiting.
 6. A request that waits gets its result when the sample is released, or "pending" when its time is
-   up, and it holds up no other connection.
+   up. It holds up no other connection, and waits never take all the room for connections.
 7. A command changes only the run that it names, and only as it asks. A refused one changes nothing.
 
 ## Other rules
@@ -38,6 +38,7 @@
 - Closing a closed run succeeds, and flags nothing.
 - A connection's requests are answered in order, so a waiting `RESULT` holds up the lines after it.
   Send the blank on another connection. The wait goes on if the client closes its sending side.
+- A wait counts toward the limit on waits until it ends, even if its client has gone.
 - Commands are in upper case. A line ends in LF or CR LF, and an empty one gets no reply.
 - A connection is closed after a day of silence, or if one line takes over 30 seconds to arrive.
 - The log has a line for each blank, correction and flag, with the first 32 channels and then `...`

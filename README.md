@@ -46,6 +46,10 @@ A request is one line of words, and gets one line back. Here `>` is sent and `<`
 - `UNBRACKETED intensity…` has the raw intensities of a sample that lacks a blank on one side.
 - `PENDING` means that the sample is still held, so ask again.
 
+Waiting requests may take up three quarters of the connections that the server has room for, which
+leaves the rest for the blanks that they're waiting for. Past that, a `RESULT` that would have to wait
+gets `ERR too_many_waits`. One with a wait of 0, or for a released sample, is still answered.
+
 A refused request changes nothing, and gets `ERR`, a code and an explanation. src/refusal.stet lists
 the codes. The connection closes after `unknown_command`, and after two more: `too_long`, for a line
 over 256 KiB, and `busy`, when there's no room for the connection.
@@ -84,6 +88,7 @@ be written out as text.
 - None is dropped, and any answer is the result of the sample that was asked for.
 - None is left waiting if its sample has been released or its time is up. Only a shutdown makes one
   `PENDING` before its time is up.
+- No more are waiting than the limit, and a request is only refused a wait when the limit is reached.
 - It looks between any two commands, so a `FORGET` can't overtake a request that's already waiting.
 
 **For the log and a shutdown:**
@@ -99,7 +104,8 @@ that can. Running out of memory isn't covered.
 ## What's only tested
 - Reading requests and writing replies, getting each reply to its connection, and which code a refused
   command gets.
-- Working out a wait's deadline, waking in time for it, and that a wait holds up no other connection.
+- Waking in time for a wait's deadline, that a wait holds up no other connection, and that the limit
+  on waits leaves room for other clients.
 - A blank's log line, the other fields of a release's line, and how numbers are written.
 - That SIGTERM tells the owner task to stop, and clients that race with it or with each other.
 - When memory counts as short, and the limits on lines, connections and silence.

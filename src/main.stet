@@ -39,7 +39,10 @@ fn serve_connections(address: net.Address) -> Bool {
 fn main() {
   options = cli.read<Options>("drift-server")
   with owner.Requests = mailbox.new() {
-    has_listened = tasks.cancel_when(() => serve_connections(options.listen), owner.serve)
+    has_listened = tasks.cancel_when(
+      () => serve_connections(options.listen),
+      () => owner.serve(talk.max_waiters()),
+    )
     if not has_listened { tasks.quit(1) }
   }
 }

@@ -17,8 +17,8 @@ data Waiter { ticket: mailbox.Ticket, run: Name, sample: Name, deadline: Monoton
 
 pub fn ask(take request: Request) -> Reply { mailbox.call(Requests, request) }
 
-// Answers requests until it's canceled.
-pub fn serve() {
+// Answers requests until it's canceled. At most `max_waiters` of them wait at once.
+pub fn serve(max_waiters: Size) {
   claim Lab.new.calls.size <= 1  // Starting again with an empty lab would lose every run.
 
   // It ends by flagging what's held, and takes no command after that.
@@ -30,6 +30,8 @@ pub fn serve() {
     after Lab.handle(_, _) returned _ { answer_waiters called }
   }
 
+  claim before answer_waiters(waiting, _) { waiting.size <= max_waiters }
+
   var lab = Lab.new(), waiters = List<Waiter>()
   while not tasks.is_canceled() {
     call = tasks.limit_waits(time_to_next_check(waiters), () => mailbox.receive(Requests))
@@ -37,7 +39,7 @@ pub fn serve() {
       match take request {
         :command(command) => Requests.reply(ticket, lab.handle(command))
         :result(run, sample, wait) =>
-          waiters.push(Waiter { ticket, run, sample, deadline: Clock.monotonic() + wait })
+          answer_or_keep(edit waiters, max_waiters, lab, ticket, run, sample, wait)
       }
     }
 
@@ -46,6 +48,38 @@ pub fn serve() {
 
   Requests.close()
   lab.close_all()  // The runs end with the process, so the log has to account for what's held.
+}
+
+fn answer_or_keep(
+  edit waiters: List<Waiter>,
+  max_waiters: Size,
+  lab: Lab,
+  ticket: mailbox.Ticket,
+  run: Name,
+  sample: Name,
+  wait: Duration,
+) {
+  // A request is answered at once unless it has to wait, and only refused if there's no room to.
+  claim if wait <= 0s or lab.result(run, sample) is not :outcome(:pending) {
+    Requests.reply(ticket, lab.result(run, sample)) called and waiters == old waiters
+  } else if (old waiters).size >= max_waiters {
+    Requests.reply(ticket, :refused(:too_many_waits)) called and waiters == old waiters
+  } else {
+    Requests.reply never called
+      and last Clock.monotonic returned now
+      and waiters == old waiters + [Waiter { ticket, run, sample, deadline: now + wait }]
+  }
+
+  claim Requests.reply.calls.size <= 1
+
+  reply = lab.result(run, sample)
+  if reply is not :outcome(:pending) or wait <= 0s {
+    Requests.reply(ticket, reply)
+  } else if waiters.size >= max_waiters {
+    Requests.reply(ticket, :refused(:too_many_waits))
+  } else {
+    waiters.push(Waiter { ticket, run, sample, deadline: Clock.monotonic() + wait })
+  }
 }
 
 fn time_to_next_check(waiters: [Waiter]) -> Duration {
@@ -61,6 +95,8 @@ fn time_to_next_check(waiters: [Waiter]) -> Duration {
 fn answer_waiters(edit waiters: List<Waiter>, lab: Lab) {
   // No request is dropped: it either goes on waiting, or is answered.
   claim every waiter in old waiters { waiters.has(waiter) or Requests.reply(waiter.ticket) called }
+
+  claim waiters.size <= (old waiters).size
 
   // Nobody is kept waiting for a sample that has been released, or once their time is up.
   claim every waiter in waiters {

@@ -16,6 +16,7 @@ pub table Refusal | explanation: Str {
   blank_exists    | "the run already has a blank at that time"
   too_early       | "the scan is earlier than the run's last blank"
   no_such_sample  | "the run has no sample with that name"
+  too_many_waits  | "the sample is still held, and no more requests can wait until some are answered"
   run_full        | "a run has at most 100000 samples"
   server_full     | "the server is short of memory until a closed run is forgotten"
 }

@@ -19,6 +19,11 @@ pub const options: listener.Options = listener.Options {
   limits: tasks.Limits { cpu: :per_slice(10s), memory: 64 * max_line_size },
 }
 
+// A waiting request holds its connection's place even if the client has gone, since that looks the
+// same as closing only its sending side. So a quarter of the places are kept from them, or the
+// blank that they're waiting for could be turned away.
+pub fn max_waiters() -> Size { options.effective_max_connections() * 3 / 4 }
+
 pub fn handle_connection(edit connection: listener.Connection) {
   loop {
     connection.mark_idle()  // A shutdown doesn't wait for a connection that is between requests.

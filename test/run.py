@@ -216,6 +216,18 @@ def no_crowd_of_waits_keeps_out_a_client_that_would_end_them():
                     assert script.receive() == result.format(sample), seed
 
 
+def three_quarters_of_the_connections_may_wait():
+    with server("64M") as client, ExitStack() as clients:
+        client.expect("OPEN r 1", "OK")
+        client.expect("SAMPLE r s0 50 100", "OK")
+        scripts = [clients.enter_context(Client()) for _ in range(24)]
+        for script in scripts:
+            ask_with_long_waits(script, [0], client)
+        assert client.ask("RESULT r s0").startswith("ERR too_many_waits ")
+        client.expect("CLOSE r", "OK 1")
+        assert all(script.receive() == "UNBRACKETED 100" for script in scripts)
+
+
 def a_second_server_cannot_take_the_port():
     with server("64M") as client:
         command = [os.environ["PROGRAM"], "--listen", f"127.0.0.1:{PORT}"]
@@ -230,6 +242,7 @@ for check in (
     a_connection_with_no_room_is_told_so,
     no_crowd_of_waits_keeps_out_a_client_that_would_end_them,
     scripts_that_gave_up_waiting_do_not_lock_out_the_blank,
+    three_quarters_of_the_connections_may_wait,
     a_second_server_cannot_take_the_port,
 ):
     began = time.monotonic()
