@@ -21,6 +21,18 @@ pub fn ask(take request: Request) -> Reply { mailbox.call(Requests, request) }
 pub fn serve(max_waiters: Size) {
   claim Lab.new.calls.size <= 1  // Starting again with an empty lab would lose every run.
 
+  // Each request is passed on as it was received.
+  claim before Lab.handle(_, command) {
+    last mailbox.receive<Request, Reply> returned some((_, request))
+      and request == :command(command)
+  }
+
+  claim before answer_or_keep(_, limit, _, ticket, run, sample, wait) {
+    limit == max_waiters
+      and last mailbox.receive<Request, Reply> returned some(received)
+      and received == (ticket, :result(run, sample, wait))
+  }
+
   // It ends by flagging what's held, and takes no command after that.
   claim Lab.close_all called
   claim before Lab.handle(_, _) { not Lab.close_all called }
