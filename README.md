@@ -7,7 +7,8 @@ straight line between the nearest blank on each side, and subtracts the drift at
     tmp/main --listen 127.0.0.1:7000
 
 Runs are kept in memory, and end with the process. There's no sign-in, so listen only where every
-client is trusted. The log goes to standard error.
+client is trusted. The log goes to standard error. Send that to a file, because a pipe loses lines if
+its reader falls 1 MB behind, which one blank that releases 2,000 samples can cause.
 
 ## The protocol
 A request is one line of words, and gets one line back. Here `>` is sent and `<` is received:
@@ -61,7 +62,7 @@ intensity is from -10^12 to 10^12, with up to six decimal places. A run has up t
 
 ## What's proved
 The proofs start at a request that has been parsed, and end at a reply or a log line that has yet to
-be written out as text.
+be written out as text. They don't say that a log line reaches its reader.
 
 **For a run,** whatever scans it's given and in whatever order:
 - A sample is corrected only by the nearest blank at or before its time and the nearest at or after it.
@@ -95,8 +96,8 @@ be written out as text.
 - Each blank that's taken is handed to the log's code once. Each release gets one line, which is a
   warning if the sample was flagged. A corrected sample's line is given the correction that its result
   has, for the channels that are logged.
-- When the task that owns the runs is told to stop, it closes every run, flags and logs each sample
-  that's still held, and takes no more commands.
+- When the task that owns the runs is told to stop, it closes every run, flags each sample that's
+  still held and gives it a log line, and takes no more commands.
 
 The arithmetic of a correction can't panic, and the rest of the server's own code has no index or sum
 that can. Running out of memory isn't covered.
@@ -104,8 +105,8 @@ that can. Running out of memory isn't covered.
 ## What's only tested
 - Reading requests and writing replies, getting each reply to its connection, and which code a refused
   command gets.
-- Waking in time for a wait's deadline, that a wait holds up no other connection, and that the limit
-  on waits leaves room for other clients.
+- Keeping the waits from one look to the next, waking in time for a deadline, that a wait holds up no
+  other connection, and that the limit on waits leaves room for other clients.
 - A blank's log line, the other fields of a release's line, and how numbers are written.
 - That SIGTERM tells the owner task to stop, and clients that race with it or with each other.
 - When memory counts as short, and the limits on lines, connections and silence.
