@@ -1,12 +1,16 @@
 #!/usr/bin/env python3
-# Checks the built server for what a simulation can't show: real sockets, the largest sizes and a
-# full memory. It starts in an empty folder, with the program in PROGRAM and a free port in PORT.
+# Checks the built server for what a simulation can't show: real sockets and terminals, the largest
+# sizes and a full memory. It starts in an empty folder, with the program in PROGRAM and a free port
+# in PORT.
+import fcntl
 import os
 import random
 import select
+import signal
 import socket
 import struct
 import subprocess
+import termios
 import time
 from contextlib import ExitStack, contextmanager
 from fractions import Fraction
@@ -60,6 +64,28 @@ def server(memory):
             yield client
         process.terminate()
         assert process.wait(30) == 0
+    finally:
+        process.kill()
+
+
+# Yields the process and its terminal. Closing that hangs up on it, as closing a window does.
+@contextmanager
+def server_in_terminal():
+    outer, inner = os.openpty()
+    with open("log", "w") as log:
+        process = subprocess.Popen(
+            [os.environ["PROGRAM"], "--listen", f"127.0.0.1:{PORT}"],
+            stdin=inner,
+            stdout=inner,
+            stderr=log,
+            start_new_session=True,
+            preexec_fn=lambda: fcntl.ioctl(0, termios.TIOCSCTTY, 0),
+        )
+    os.close(inner)
+    try:
+        with open(outer, "rb") as terminal:
+            assert terminal.readline().startswith(b"listening on")
+            yield process, terminal
     finally:
         process.kill()
 
@@ -235,6 +261,27 @@ def a_second_server_cannot_take_the_port():
         client.expect("OPEN r 1", "OK")
 
 
+def closing_the_terminal_loses_no_sample():
+    with server_in_terminal() as (process, terminal), Client() as client, Client() as script:
+        client.expect("OPEN r 1", "OK")
+        client.expect("BLANK r 0 2", "OK 0")
+        client.expect("SAMPLE r a 5 10", "OK")
+        script.send("RESULT r a")
+        terminal.close()
+        process.send_signal(signal.SIGHUP)
+        time.sleep(1)
+        assert process.poll() is None, f"the server ended with {process.returncode}"
+
+        client.expect("BLANK r 10 4", "OK 1")
+        assert script.receive() == "CORRECTED 0 10 7"
+        with Client() as newcomer:
+            newcomer.expect("SAMPLE r b 15 9", "OK")
+        process.terminate()
+        assert process.wait(30) == 0
+    assert count_logged('sample="a"') == count_logged('info: corrected run="r" sample="a"') == 1
+    assert count_logged('sample="b"') == count_logged('warn: unbracketed run="r" sample="b"') == 1
+
+
 for check in (
     widest_scans_match_exact_fractions,
     one_blank_releases_a_full_run_to_many_waiting_clients,
@@ -244,6 +291,7 @@ for check in (
     scripts_that_gave_up_waiting_do_not_lock_out_the_blank,
     three_quarters_of_the_connections_may_wait,
     a_second_server_cannot_take_the_port,
+    closing_the_terminal_loses_no_sample,
 ):
     began = time.monotonic()
     check()
