@@ -21,6 +21,8 @@ fn receive(connection: Str) -> Text {
   write_bytes(connection, "", 10ms).bytes().utf8_lossy().trim_end()
 }
 
+fn send_sighup() { scenarios.reload_config([]) }
+
 // Opens the run r, which has one channel, a blank at 0 and the held sample s at 50.
 fn hold_sample() {
   expect send("instrument", "OPEN r 1\nBLANK r 0 2\nSAMPLE r s 50 100") == "OK\nOK 0\nOK"
@@ -328,6 +330,27 @@ test "a shutdown ends a wait as pending" {
   })
 }
 
+test "however many hang-ups come, a wait ends just when it would have" (seed: u64) {
+  with_server(() => {
+    var rng = random.new(seed)
+    hold_sample()
+    expect send("patient", "RESULT r s 60000") == ""
+    deadline = checkpoint().at + 30_000
+    expect send("script", "RESULT r s") == ""
+    for _ in 0..=rng.below(5) {
+      wait(Duration.from_ms(rng.below(5_000)))
+      send_sighup()
+    }
+
+    wait(Duration.from_ms(deadline - 50 - checkpoint().at))
+    expect receive("script") == ""
+    wait(50ms)
+    expect receive("script") == "PENDING"
+    expect send("instrument", "BLANK r 100 6") == "OK 1"
+    expect receive("patient") == "CORRECTED 0 100 96"
+  })
+}
+
 // ## The log
 
 test "each blank, correction and flag is logged once, however often it's asked for" {
@@ -476,8 +499,14 @@ test "the server's replies and log agree with the model, over several runs" (see
       }
     }
 
+    // The model knows nothing of hang-ups, so these mustn't change any reply or line of the log.
     since = checkpoint()
-    got = replies_to(lines)
+    var got = List<Text>()
+    for batch in lines.chunks(100 + rng.below(lines.size)) {
+      got.append(replies_to(batch))
+      send_sighup()
+    }
+
     expect got.size == replies.size
     for i, line in lines { expect (line, got[i]) == (line, replies[i]) }
     expect since.log_lines() == log

@@ -70,14 +70,14 @@ def server(memory):
 
 # Yields the process and its terminal. Closing that hangs up on it, as closing a window does.
 @contextmanager
-def server_in_terminal():
+def server_in_terminal(log_to="file"):
     outer, inner = os.openpty()
     with open("log", "w") as log:
         process = subprocess.Popen(
             [os.environ["PROGRAM"], "--listen", f"127.0.0.1:{PORT}"],
             stdin=inner,
             stdout=inner,
-            stderr=log,
+            stderr={"file": log, "terminal": inner, "pipe": subprocess.PIPE}[log_to],
             start_new_session=True,
             preexec_fn=lambda: fcntl.ioctl(0, termios.TIOCSCTTY, 0),
         )
@@ -282,6 +282,44 @@ def closing_the_terminal_loses_no_sample():
     assert count_logged('sample="b"') == count_logged('warn: unbracketed run="r" sample="b"') == 1
 
 
+def hang_up(process, terminal):
+    terminal.close()
+    if process.stderr:
+        process.stderr.close()  # A reader such as tee ends with the terminal.
+    process.send_signal(signal.SIGHUP)
+
+
+def no_hang_up_changes_anything_wherever_the_log_goes():
+    for seed in range(18):
+        rng = random.Random(seed)
+        log_to = ["file", "terminal", "pipe"][seed % 3]
+        count = rng.choice([1, 20, 500])  # The log of 500 is more than a terminal holds.
+        steps = [("OPEN r 1", "OK"), ("BLANK r 0 2", "OK 0")]
+        steps += [(f"SAMPLE r s{n} {5 if n < count else 15} 9", "OK") for n in range(2 * count)]
+        steps += [("BLANK r 10 2", f"OK {count}"), ("RESULT r s0", "CORRECTED 0 10 7")]
+        moments = [rng.choice([0, rng.randrange(len(steps)), len(steps) - 1]) for _ in range(2)]
+        with server_in_terminal(log_to) as (process, terminal):
+            with Client() as client, Client() as script:
+                for moment, (line, reply) in enumerate(steps):
+                    if moment in moments:
+                        hang_up(process, terminal)
+                    client.expect(line, reply)
+                    if line.startswith("SAMPLE r s0 "):
+                        ask_with_long_waits(script, [0], client)
+                assert script.receive() == "CORRECTED 0 10 7", seed
+            with Client() as newcomer:
+                newcomer.expect(f"RESULT r s{count} 0", "PENDING")
+
+            process.send_signal(rng.choice([signal.SIGTERM, signal.SIGINT]))
+            deadline = time.monotonic() + 30
+            while process.poll() is None and time.monotonic() < deadline:
+                hang_up(process, terminal)  # Nor may one cut the shutdown short.
+                time.sleep(0.001)
+            assert process.returncode == 0, seed
+        if log_to == "file":
+            assert count_logged("info: corrected ") == count_logged("warn: unbracketed ") == count
+
+
 for check in (
     widest_scans_match_exact_fractions,
     one_blank_releases_a_full_run_to_many_waiting_clients,
@@ -291,6 +329,7 @@ for check in (
     scripts_that_gave_up_waiting_do_not_lock_out_the_blank,
     three_quarters_of_the_connections_may_wait,
     a_second_server_cannot_take_the_port,
+    no_hang_up_changes_anything_wherever_the_log_goes,
     closing_the_terminal_loses_no_sample,
 ):
     began = time.monotonic()
