@@ -11,8 +11,7 @@
 - **Can a scan be marked as a blank afterward?** No. It's a blank or a sample from the moment it's
   announced, because marking it later could change a released correction.
 - **Should runs survive a restart?** The spec doesn't ask for it, so they're only kept in memory.
-  SIGTERM and SIGINT log the held samples as flagged, but a waiting client is only told `PENDING`. A
-  hang-up, as when the server's terminal is closed, loses them without a line in the log.
+  SIGTERM and SIGINT log the held samples as flagged, but a waiting client is only told `PENDING`.
 - **Must the log be complete?** The server doesn't wait for a slow reader of a pipe. It drops lines
   and logs how many, even at a shutdown, when the log is the only record of the held samples. The
   alternatives are to write a log file itself, or to let a stalled reader stop the server.
@@ -36,6 +35,7 @@
 6. A request that waits gets its result when the sample is released, or "pending" when its time is
    up. It holds up no other connection, and waits never take all the room for connections.
 7. A command changes only the run that it names, and only as it asks. A refused one changes nothing.
+8. A hang-up loses no sample and ends no wait.
 
 ## Other rules
 - Samples may arrive out of order, as long as none is earlier than the last blank. A blank releases

@@ -10,6 +10,10 @@ Runs are kept in memory, and end with the process. There's no sign-in, so listen
 client is trusted. The log goes to standard error. Send that to a file, because a pipe loses lines if
 its reader falls 1 MB behind, which one blank that releases 2,000 samples can cause.
 
+SIGTERM or SIGINT stops the server, which first logs the samples that it still holds as unbracketed.
+A hang-up (SIGHUP) changes nothing, so runs, connections and waits all go on when its terminal is
+closed. If the log was going to that terminal, its later lines are lost.
+
 ## The protocol
 A request is one line of words, and gets one line back. Here `>` is sent and `<` is received:
 
@@ -108,7 +112,9 @@ that can. Running out of memory isn't covered.
 - Keeping the waits from one look to the next, waking in time for a deadline, that a wait holds up no
   other connection, and that the limit on waits leaves room for other clients.
 - A blank's log line, the other fields of a release's line, and how numbers are written.
-- That SIGTERM tells the owner task to stop, and clients that race with it or with each other.
+- That SIGTERM and SIGINT tell the owner task to stop, and clients that race with a shutdown or with
+  each other.
+- That a hang-up changes nothing, whether the log goes to a file, a pipe or the closed terminal.
 - When memory counts as short, and the limits on lines, connections and silence.
 
 A run, and the whole server's replies and log, are also compared with plain models, and the built

@@ -32,7 +32,15 @@ fn serve_connections(address: net.Address) -> Bool {
     port => Console.line("listening on {address.line_with_port(port)}"),
     connection => talk.handle_connection(edit connection),
     talk.send_goodbye,
+    background: ignore_hang_ups,
   )
+}
+
+// SIGHUP ends a program that doesn't wait for it. Once it's caught it stays caught, so it can't cut
+// a shutdown short after this has been canceled.
+fn ignore_hang_ups() {
+  var seen = 0
+  while net.Reload.wait(seen) is :again(total) { seen = total }
 }
 
 // The exit code is 2 for a bad option, and 1 for any other failure.
