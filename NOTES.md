@@ -1,28 +1,7 @@
 # Notes
 
 ## Open questions about the spec
-- **What is a blank's drift?** It's taken to be the blank's own reading, since a blank should read
-  zero, and it's subtracted, channel by channel. Measuring it from the run's first blank would bring
-  a third blank into each correction. If the lamp's drift is a gain and not an offset, this is wrong.
-- **What about two blanks with the same time?** The second is refused. Otherwise "the correction at
-  a blank's own time" would have two values, and one may have been released already.
-- **What about a sample from before the run's first blank?** It's flagged as unbracketed when that
-  blank arrives, without waiting for the close, since any earlier blank would be refused.
-- **Can a scan be marked as a blank afterward?** No. It's a blank or a sample from the moment it's
-  announced, because marking it later could change a released correction.
-- **Should runs survive a restart?** The spec doesn't ask for it, so they're only kept in memory.
-  SIGTERM and SIGINT log the held samples as flagged, but a waiting client is only told `PENDING`.
-- **Must the log be complete?** The server doesn't wait for a slow reader of a pipe. It drops lines
-  and logs how many, even at a shutdown, when the log is the only record of the held samples. The
-  alternatives are to write a log file itself, or to let a stalled reader stop the server.
-- **Should a blank with a mistaken time be caught?** Any later time is taken. One with an extra digit
-  corrects the held samples wrongly and for good, and the scans after it are `too_early`, so the lab
-  has to open a new run. A limit on the gap between blanks would catch it, but the spec gives none.
-- **Should an intensity with more than six decimal places be rounded?** It's refused, so that no
-  reading is altered. An instrument that prints `1.234567E-03` or `0.30000000000000004` has to round.
-- **How many requests may wait?** Three quarters of the connections, and one more is refused. A wait
-  counts until it ends, even if its client has gone. Ending it when the client closes would free it
-  sooner, but would also end the wait of a script that closes only its sending side, as `nc -N` does.
+None.
 
 ## Rules that must always hold
 1. My sample is corrected only by the nearest blank before it and the nearest blank after it.
@@ -36,15 +15,31 @@
    up. It holds up no other connection, and waits never take all the room for connections.
 7. A command changes only the run that it names, and only as it asks. A refused one changes nothing.
 8. A hang-up loses no sample and ends no wait.
+9. A reading that's taken is within half a millionth of what I sent, and one with six decimal places
+   or fewer is kept exactly.
+10. If I gave my run a gap, none of its samples is corrected by two blanks that are further apart
+    than that.
 
 ## Other rules
+- A blank's drift is its own reading, and is subtracted, channel by channel.
+- A second blank at the same time is refused.
+- A sample from before the run's first blank is flagged when that blank arrives.
+- A scan is a blank or a sample from the moment it's announced, and can't be marked afterward.
+- Runs are kept only in memory.
+- The log may drop lines for a slow reader, even at a shutdown, so long as it says how many.
+- Waits may take three quarters of the connections. One counts until it ends, even if its client has
+  gone.
+- An intensity is rounded once, from its digits as written, to the nearest millionth, and a tie to
+  the even one. The rounded value is the reading from then on, and is what has to be in range.
+- A blank that's more than the run's gap after its last blank is `too_late`. The gap doesn't apply to
+  samples or to the first blank, and a run without one has no limit.
 - Samples may arrive out of order, as long as none is earlier than the last blank. A blank releases
   the held samples up to its own time, and later ones stay held.
 - A sample with the same time as a blank is bracketed by that blank alone, whichever arrives first.
 - A blank can't be withdrawn.
 - A sample that's sent again gets `sample_exists`, whatever its contents, and the first one stands.
-- A scan that's wrong in several ways gets the first of `run_closed`, `wrong_channels`, `too_early`
-  and `blank_exists`. `run_full` and `server_full` come before those.
+- A scan that's wrong in several ways gets the first of `run_closed`, `wrong_channels`, `too_early`,
+  `blank_exists` and `too_late`. `run_full` and `server_full` come before those.
 - Releasing a sample doesn't depend on anyone asking for it, and asking doesn't use the result up.
 - A correction is rounded to the nearest millionth, and a tie to the even one.
 - Closing a closed run succeeds, and flags nothing.
