@@ -60,9 +60,13 @@ the codes. The connection closes after `unknown_command`, and after two more: `t
 over 256 KiB, and `busy`, when there's no room for the connection.
 
 A name is 1 to 64 ASCII letters, digits, dots, dashes or underscores. A time is a whole number of
-milliseconds from 0 to 10^15, counted from any origin, such as 1970 or the start of the run. An
-intensity is from -10^12 to 10^12, with up to six decimal places. A run has up to 8,192 channels and
-100,000 samples.
+milliseconds from 0 to 10^15, counted from any origin, such as 1970 or the start of the run. A run
+has up to 8,192 channels and 100,000 samples.
+
+An intensity may have an exponent and any number of decimal places, as in `1.234567E-03` or
+`0.30000000000000004`. It's rounded once, to the nearest millionth, and a tie to the even one. The
+rounded value is the reading from then on, and has to be from -10^12 to 10^12. **Anything up to half
+a millionth reads as 0,** so scale very small units before you send them.
 
 ## What's proved
 The proofs start at a request that has been parsed, and end at a reply or a log line that has yet to

@@ -21,6 +21,17 @@ fn receive(connection: Str) -> Text {
   write_bytes(connection, "", 10ms).bytes().utf8_lossy().trim_end()
 }
 
+// Sends the lines, and returns their replies with each refusal cut down to "ERR" and its code.
+fn replies_to(lines: [Text]) -> List<Text> {
+  send("client", lines.join("\n")).lines().map(reply => {
+    if reply.starts_with("ERR ") { reply.words().list()[..2].join(" ") } else { copy reply }
+  })
+}
+
+fn expect_replies(exchanges: [(Text, Text)]) {
+  for (line, reply) in exchanges { expect (line, replies_to([line])) == (line, [reply]) }
+}
+
 fn send_sighup() { scenarios.reload_config([]) }
 
 // Opens the run r, which has one channel, a blank at 0 and the held sample s at 50.
@@ -39,6 +50,30 @@ test "a script gets the corrections of an instrument's samples" {
 
     expect send("instrument", "BLANK r 1600 9 9").starts_with("ERR too_early ")
     expect send("script", "RESULT r s") == "CORRECTED 1000 2000 97 192.5"
+  })
+}
+
+test "a script's floats are rounded, and the rounded values are corrected and logged" {
+  with_server(() => {
+    since = checkpoint()
+    expect_replies([
+      ("OPEN f 4", "OK"),
+      ("BLANK f 0 0 0 0 0", "OK 0"),
+      ("SAMPLE f a 0 0.30000000000000004 1234.5677490234375 1.234567E-03 -5.55e-17", "OK"),
+      ("RESULT f a", "CORRECTED 0 0 0.3 1234.567749 0.001235 0"),
+      (
+        "SAMPLE f b 0 0.0000005 0.0000015 -2.5e-6 0.00000050000000000000000000000000000000000001",
+        "OK",
+      ),
+      ("RESULT f b", "CORRECTED 0 0 0 0.000002 -0.000002 0.000001"),
+      ("SAMPLE f c 0 1000000000000.0000006 0 0 0", "ERR bad_intensity"),
+      ("SAMPLE f c 0 0 0 0 nan", "ERR bad_intensity"),
+      ("BLANK f 10 0 0 0.00000149 -1.999999999", "OK 0"),
+      ("SAMPLE f c 10 1000000000000.0000004 1e-999999999 1 1", "OK"),
+      ("RESULT f c", "CORRECTED 10 10 1000000000000 0 0.999999 3"),
+    ])
+    expect since.was_logged(`sample="a" time=0 raw="0.3 1234.567749 0.001235 0"`)
+    expect since.was_logged(`blank run="f" time=10 drift="0 0 0.000001 -2"`)
   })
 }
 
@@ -472,13 +507,6 @@ fn random_step(edit rng: random.Rng, last_blank_time: Int) -> Step {
     8..=12 => :blank(reading)
     else => :sample(sample, reading)
   }
-}
-
-// Sends the lines, and returns their replies with each refusal cut down to "ERR" and its code.
-fn replies_to(lines: [Text]) -> List<Text> {
-  send("client", lines.join("\n")).lines().map(reply => {
-    if reply.starts_with("ERR ") { reply.words().list()[..2].join(" ") } else { copy reply }
-  })
 }
 
 test "the server's replies and log agree with the model, over several runs" (seed: u64) {

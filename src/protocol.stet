@@ -2,7 +2,8 @@
 import ./lab { Command, Reply }
 import ./owner { Request }
 import ./refusal { Refusal }
-import ./scan { ChannelCount, Intensity, Level, Name, Scan, Time }
+import ./rounding
+import ./scan { ChannelCount, Intensity, Name, Scan, Time }
 
 const default_wait = 30s
 const max_wait = 1h
@@ -48,7 +49,7 @@ fn parse_time(word: Str) -> Time {
 }
 
 fn parse_intensity(word: Str) -> Intensity {
-  level = Level.read(word) else fail Refusal.bad_intensity
+  level = rounding.read(word) else fail Refusal.bad_intensity
   Intensity.of(level) else fail Refusal.bad_intensity
 }
 

@@ -45,9 +45,49 @@ test "a scan is read as it was written" (run: Name, sample: Name, sent: Scan) {
   expect parse("BLANK {run} {fields}") == :command(:blank(run, sent))
 }
 
-test "an intensity that can't be kept exactly is refused, and not rounded" {
-  word = each("nan", "inf", "1,5", "0.0000001", "1000000000000.000001", "-1e13", "1e999")
+test "an intensity that isn't a number is refused" {
+  word =
+    each("nan", "inf", "-inf", "1,5", ".", "-", "e5", "1e", "1e-", "0.0000001x", "1.2.3", "0x1")
   expect parse("BLANK r 0 1 {word}") fails :bad_intensity
+}
+
+test "an intensity has to be in range once it's rounded" {
+  sign = each("", "-")
+  expect parse_intensity("{sign}1000000000000.0000005") == parse_intensity("{sign}1e12")
+  word = each(
+    "1000000000000.00000050001",
+    "1000000000000.000001",
+    "1e13",
+    "1e999",
+    "1e{"9".repeat(30)}",
+    "9223372036854.7758075",
+    "18446744073709.551616",
+    "9".repeat(30) + ".0000001",
+  )
+  expect parse("BLANK r 0 1 {sign}{word}") fails :bad_intensity
+}
+
+test "an intensity is rounded once, to the nearest millionth, and a tie to the even one" {
+  zeros = "0".repeat(1_000)
+  (word, level) = each<(Text, Intensity)>(
+    ("0.0000001", 0),
+    ("0.0000005", 0),
+    ("5e-7", 0),
+    ("6e-7", 0.000001),
+    ("9e-8", 0),
+    (".0000015", 0.000002),
+    ("0.00000149", 0.000001),
+    ("0.0000025{zeros}", 0.000002),
+    ("0.0000025{zeros}1", 0.000003),
+    ("0.0000014{"9".repeat(1_000)}", 0.000001),
+    ("999999999999.9999995", 1_000_000_000_000),
+    ("0.{zeros}15e1001", 1.5),
+    ("{zeros}15{zeros}e-1001", 1.5),
+    ("0e{"9".repeat(30)}", 0),
+    ("1e-{"9".repeat(30)}", 0),
+  )
+  expect parse_intensity(word) == level
+  expect parse_intensity("-{word}") == -level
 }
 
 test "an intensity may have a sign, a fraction and an exponent" {

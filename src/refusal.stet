@@ -5,7 +5,7 @@ pub table Refusal | explanation: Str {
   bad_name        | "a name is 1 to 64 letters, digits, dots, dashes or underscores"
   bad_channels    | "a run has 1 to 8192 channels"
   bad_time        | "a time is a whole number of milliseconds, from 0 to 10^15"
-  bad_intensity   | "an intensity is from -10^12 to 10^12, with at most 6 decimal places"
+  bad_intensity   | "an intensity is a number from -10^12 to 10^12"
   bad_wait        | "a wait is a whole number of milliseconds, from 0 to 3600000"
   no_such_run     | "no run has that name"
   run_exists      | "a run already has that name"

@@ -7,7 +7,7 @@ import ./lab { Reply }
 import ./owner
 import ./protocol
 
-// The most channels, each with the longest intensity, take 177 KiB.
+// The most channels take 217 KiB when each is a float printed in full, as by "%.18e".
 const max_line_size = 256 << 10
 
 pub const options: listener.Options = listener.Options {

@@ -17,6 +17,7 @@ from fractions import Fraction
 
 PORT = int(os.environ["PORT"])
 MAX_CHANNELS, MAX_SAMPLES, MAX_TIME, MAX_MILLIONTHS = 8192, 100_000, 10**15, 10**18
+MAX_LINE = 256 << 10
 
 
 class Client:
@@ -121,6 +122,38 @@ def widest_scans_match_exact_fractions():
             reply = client.ask(f"RESULT r {at}").split()
             assert reply[0] == "CORRECTED"
             assert [Fraction(word) * 10**6 for word in reply[3:]] == wanted
+
+
+# Ties, and numbers just beside them, are common here.
+def random_number(rng):
+    whole = "0" * rng.randrange(3) + str(rng.randrange(10 ** rng.randrange(13)))
+    places = "".join(rng.choices(rng.choice(["0123456789", "09"]), k=6))
+    rest = rng.choice(["", "5", "5000", "50001", "49999", str(rng.randrange(10**9))])
+    digits = whole + (places + rest if rest else places[: rng.randrange(7)])
+    point = rng.choice([len(whole), rng.randint(0, len(digits))])
+    exponent = "" if point == len(whole) else f"{rng.choice('eE')}{len(whole) - point:+03}"
+    return f"{rng.choice(['', '+', '-'])}{digits[:point]}.{digits[point:]}{exponent}"
+
+
+def readings_are_rounded_as_exact_fractions_are():
+    rng = random.Random(1)
+    floats = [rng.uniform(-1, 1) * 10.0 ** rng.randint(-12, 12) for _ in range(MAX_CHANNELS)]
+    scans = [[repr(x) for x in floats], [f"{x:.18e}" for x in floats]]
+    scans += [[random_number(rng) for _ in range(MAX_CHANNELS)] for _ in range(10)]
+    with server("1G") as client:
+        for n, scan in enumerate(scans):
+            client.expect(f"OPEN r{n} {MAX_CHANNELS}", "OK")
+            client.expect(f"SAMPLE r{n} s 0 {' '.join(scan)}", "OK")
+            client.expect(f"CLOSE r{n}", "OK 1")
+            readings = client.ask(f"RESULT r{n} s").split()[1:]
+            for sent, reading in zip(scan, readings, strict=True):
+                assert Fraction(reading) == round(Fraction(sent), 6), (sent, reading)
+
+        # The last byte of the longest line breaks a tie.
+        client.expect("OPEN long 1", "OK")
+        client.expect("BLANK long 0 0", "OK 0")
+        client.expect("SAMPLE long s 0 0.0000005".ljust(MAX_LINE - 1, "0") + "1", "OK")
+        client.expect("RESULT long s", "CORRECTED 0 0 0.000001")
 
 
 def one_blank_releases_a_full_run_to_many_waiting_clients():
@@ -322,6 +355,7 @@ def no_hang_up_changes_anything_wherever_the_log_goes():
 
 for check in (
     widest_scans_match_exact_fractions,
+    readings_are_rounded_as_exact_fractions_are,
     one_blank_releases_a_full_run_to_many_waiting_clients,
     a_full_server_still_corrects_what_it_holds,
     a_connection_with_no_room_is_told_so,
