@@ -40,7 +40,7 @@ A request is one line of words, and gets one line back. Here `>` is sent and `<`
 
 | Request | What it does | Reply |
 |-|-|-|
-| `OPEN run channels` | Starts a run whose scans each have that many intensities | `OK` |
+| `OPEN run channels [gap]` | Starts a run whose scans each have that many intensities, and whose blanks are at most `gap` milliseconds apart | `OK` |
 | `SAMPLE run sample time intensity…` | Announces a sample | `OK` |
 | `BLANK run time intensity…` | Announces a blank, whose intensities are the drift | `OK` and how many samples it released |
 | `RESULT run sample [wait]` | Waits up to `wait` milliseconds for the sample's release: 30 seconds by default, and at most an hour | One of the three below |
@@ -50,6 +50,11 @@ A request is one line of words, and gets one line back. Here `>` is sent and `<`
 - `CORRECTED before after intensity…` has the times of the two blanks, and the corrected intensities.
 - `UNBRACKETED intensity…` has the raw intensities of a sample that lacks a blank on one side.
 - `PENDING` means that the sample is still held, so ask again.
+
+A gap, from 1 to 10^15, catches a blank with a mistaken time. One that's more than the gap after the
+run's last blank gets `ERR too_late`. The gap doesn't apply to samples, and a run opened without one
+has no limit. A mistake in the first blank, or within the gap, isn't caught. A lab that really
+overruns its gap has to close the run and open another.
 
 Waiting requests may take up three quarters of the connections that the server has room for, which
 leaves the rest for the blanks that they're waiting for. Past that, a `RESULT` that would have to wait
@@ -74,6 +79,7 @@ be written out as text. They don't say that a log line reaches its reader.
 
 **For a run,** whatever scans it's given and in whatever order:
 - A sample is corrected only by the nearest blank at or before its time and the nearest at or after it.
+- If the run has a gap, no sample is corrected by two blanks that are further apart than that.
 - Each corrected intensity is the raw one less the straight-line drift. That drift is rounded to the
   nearest millionth, and a tie to the even one. It's the mean halfway, is exact at a blank's own time,
   and is never outside the two blanks' drifts.
@@ -88,7 +94,8 @@ be written out as text. They don't say that a log line reaches its reader.
 - A valid command is only refused if the memory check fails, which `CLOSE` and `FORGET` never make, and
   an invalid one always is. `OPEN` needs a free name, `CLOSE` a run, and `FORGET` a closed run. A scan
   needs an open run and the right number of channels, can't be earlier than the last blank, and can't
-  repeat a sample's name or a blank's time. A run takes 100,000 samples and no more.
+  repeat a sample's name or a blank's time. A blank can't be more than the run's gap after the last
+  one. A run takes 100,000 samples and no more.
 - No scan is lost or altered and no released result changes, until the run is forgotten. It can't be
   forgotten while it holds a sample that hasn't been released.
 - The number that `BLANK` or `CLOSE` answers with is how many samples it released.

@@ -7,7 +7,7 @@ import ./run {
   Outcome, Run, adds_blank, adds_sample, closes, keeps_history, lists_releases, reports,
 }
 import ./run_log
-import ./scan { ChannelCount, Name, Scan }
+import ./scan { ChannelCount, Gap, Name, Scan }
 
 // This bounds how long one blank or close can keep the other connections waiting.
 const max_samples = 100_000
@@ -17,7 +17,7 @@ const max_samples = 100_000
 const memory_kept_for_blanks = 8 << 20
 
 pub type Command =
-  | open(run: Name, channels: ChannelCount)
+  | open(run: Name, channels: ChannelCount, gap: Gap?)
   | sample(run: Name, sample: Name, scan: Scan)
   | blank(run: Name, scan: Scan)
   | close(run: Name)
@@ -72,7 +72,7 @@ pub fn Lab.handle(edit self, take command: Command) -> Reply {
 
   // The log is given just the samples that this releases, and a reply's count is how many they are.
   claim run_log.releases.calls.size
-    == if result is :refused(_) or old command is :open(_, _) | :forget(_) { 0 } else { 1 }
+    == if result is :refused(_) or old command is :open(_, _, _) | :forget(_) { 0 } else { 1 }
   claim every run_log.releases(name, run, released) returned _ {
     name == (old command).run_name()
       and ((old @runs).get(name) is some(was) and lists_releases(released, was, run))
@@ -84,7 +84,7 @@ pub fn Lab.handle(edit self, take command: Command) -> Reply {
       }
   }
 
-  claim if old command is :open(_, _) | :forget(_) { result is :done | :refused(_) }
+  claim if old command is :open(_, _, _) | :forget(_) { result is :done | :refused(_) }
 
   // The log is given each blank that's taken, and no other.
   claim if old command is :blank(name, scan) and result is not :refused(_) {
@@ -98,18 +98,19 @@ pub fn Lab.handle(edit self, take command: Command) -> Reply {
 
 spec fn Command.run_name(self) -> Name {
   match self {
-    :open(name, _) | :sample(name, _, _) | :blank(name, _) | :close(name) | :forget(name) => name
+    :open(name, _, _) | :sample(name, _, _) | :blank(name, _) => name
+    :close(name) | :forget(name) => name
   }
 }
 
 // The limit is README.md's, and is written out so that a slip in `max_samples` can't move it.
 spec fn Lab.allows(self, command: Command) -> Bool {
-  run = @runs.get(command.run_name()) else return command is :open(_, _)
+  run = @runs.get(command.run_name()) else return command is :open(_, _, _)
   match command {
-    :open(_, _) => false
+    :open(_, _, _) => false
     :sample(_, sample, scan) =>
       run.can_take(scan) and not run.samples.has(sample) and run.samples.size < 100_000
-    :blank(_, scan) => run.can_take(scan) and every blank in run.blanks { blank.time != scan.time }
+    :blank(_, scan) => run.can_take_blank(scan)
     :close(_) => true
     :forget(_) => run.is_closed
   }
@@ -119,21 +120,22 @@ spec fn Lab.allows(self, command: Command) -> Bool {
 spec fn carries_out(command: Command, before: Lab, after: Lab) -> Bool {
   name = command.run_name()
   now = after.runs.get(name) else return command is :forget(_)
-  was = before.runs.get(name) else return command is :open(_, channels) and now.is_new(channels)
+  was = before.runs.get(name)
+    else return command is :open(_, channels, gap) and now.is_new(channels, gap)
   match command {
     :sample(_, sample, scan) => adds_sample(was, now, sample, scan)
     :blank(_, scan) => adds_blank(was, now, scan)
     :close(_) => closes(was, now)
-    :open(_, _) | :forget(_) => false
+    :open(_, _, _) | :forget(_) => false
   }
 }
 
 fn Lab.apply(edit self, take command: Command) -> Reply {
   match take command {
-    :open(name, channels) => {
+    :open(name, channels, gap) => {
       if @runs.has(name) { fail Refusal.run_exists }
       check_memory(memory_kept_for_blanks)
-      @runs[name] = Run(channels)
+      @runs[name] = Run(channels, gap)
       :done
     }
     :sample(name, sample, scan) => {

@@ -77,6 +77,41 @@ test "a script's floats are rounded, and the rounded values are corrected and lo
   })
 }
 
+test "a blank that's more than the run's gap after the last is refused, and isn't logged" {
+  with_server(() => {
+    since = checkpoint()
+    expect_replies([
+      ("OPEN f 4", "OK"),
+      ("BLANK f 10 0 0 0 0", "OK 0"),
+      ("OPEN g 1 0", "ERR bad_gap"),
+      ("OPEN g 1 1h", "ERR bad_gap"),
+      ("OPEN g 1 5 5", "ERR bad_arguments"),
+      ("OPEN g 1 3600000", "OK"),
+      ("BLANK g 1799312400000 200", "OK 0"),
+      ("SAMPLE g a 1799312700000 800", "OK"),
+      ("BLANK g 17993130000000 400", "ERR too_late"),
+      ("RESULT g a 0", "PENDING"),
+      ("BLANK g 1799313000000 400", "OK 1"),
+      ("RESULT g a", "CORRECTED 1799312400000 1799313000000 500"),
+      ("SAMPLE g b 1799320000000 700", "OK"),
+      ("BLANK g 1799316600001 400 400", "ERR wrong_channels"),
+      ("BLANK g 1799316600001 400", "ERR too_late"),
+      ("BLANK g 1799316600000 400", "OK 0"),
+      ("CLOSE g", "OK 1"),
+      ("RESULT g b", "UNBRACKETED 700"),
+      ("BLANK g 17993130000000 400", "ERR run_closed"),
+      ("BLANK f 1000000000000000 0 0 0 0", "OK 0"),
+    ])
+    send_sigterm()
+    expect since.exit_codes() == [0]
+    expect since.log_lines().filter(line => line.contains(`blank run="g"`)) == [
+      `info: blank run="g" time=1799312400000 drift="200"`,
+      `info: blank run="g" time=1799313000000 drift="400"`,
+      `info: blank run="g" time=1799316600000 drift="400"`,
+    ]
+  })
+}
+
 test "a blank only affects its own run" {
   with_server(() => {
     hold_sample()
@@ -502,7 +537,7 @@ fn random_step(edit rng: random.Rng, last_blank_time: Int) -> Step {
   match rng.below(20) {
     0 => :close
     1..=2 => :forget
-    3..=5 => :open(reading.values.size)
+    3..=5 => :open(reading.values.size, if rng.below(2) == 0 { none } else { 1 + rng.below(6) })
     6..=7 => :result(sample)
     8..=12 => :blank(reading)
     else => :sample(sample, reading)

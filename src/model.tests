@@ -4,7 +4,7 @@
 pub data Reading { time: Int, values: List<Int> }
 
 pub type Step =
-  | open(channels: Int)
+  | open(channels: Int, gap: Int?)
   | sample(name: Text, reading: Reading)
   | blank(Reading)
   | result(name: Text)
@@ -16,6 +16,7 @@ pub data Effect { reply: Text, log: List<Text> = [] }
 
 data ModelRun {
   channels: Int,
+  gap: Int?,
   blanks: List<Reading> = [],
   samples: Map<Text, Reading> = Map(),
   is_closed: Bool = false,
@@ -27,7 +28,8 @@ pub fn Model.new() -> Model { Model {} }
 
 pub fn line(run: Str, step: Step) -> Text {
   match step {
-    :open(channels) => "OPEN {run} {channels}"
+    :open(channels, none) => "OPEN {run} {channels}"
+    :open(channels, some(gap)) => "OPEN {run} {channels} {gap}"
     :sample(name, reading) => "SAMPLE {run} {name} {reading.time} {words(reading.values)}"
     :blank(reading) => "BLANK {run} {reading.time} {words(reading.values)}"
     :result(name) => "RESULT {run} {name} 0"
@@ -41,8 +43,8 @@ pub fn Model.last_blank_time(self, run: Str) -> Int? { @runs.get(run)?.blanks.la
 pub fn Model.take_step(edit self, name: Str, step: Step) -> Effect {
   if @refusal(name, step) is some(code) { return Effect { reply: "ERR {code}" } }
   match step {
-    :open(channels) => {
-      @runs[name] = ModelRun { channels }
+    :open(channels, gap) => {
+      @runs[name] = ModelRun { channels, gap }
       Effect { reply: "OK" }
     }
     :sample(sample, reading) => {
@@ -73,7 +75,7 @@ pub fn Model.take_step(edit self, name: Str, step: Step) -> Effect {
 }
 
 fn Model.refusal(self, name: Str, step: Step) -> Text? {
-  if step is :open(_) {
+  if step is :open(_, _) {
     return if @runs.has(name) { "run_exists" } else { none }
   }
 
@@ -85,10 +87,16 @@ fn Model.refusal(self, name: Str, step: Step) -> Text? {
     :sample(_, scan) | :blank(scan) if run.blanks.any(blank => blank.time > scan.time) =>
       "too_early"
     :blank(scan) if run.blanks.any(blank => blank.time == scan.time) => "blank_exists"
+    :blank(scan) if run.is_past_gap(scan.time) => "too_late"
     :result(sample) if not run.samples.has(sample) => "no_such_sample"
     :forget if not run.is_closed => "run_open"
     else => none
   }
+}
+
+fn ModelRun.is_past_gap(self, time: Int) -> Bool {
+  gap = @gap else return false
+  not @blanks.is_empty() and @blanks.all(blank => blank.time + gap < time)
 }
 
 // What's said of a released sample: its reply, and how its log line begins and ends.

@@ -3,7 +3,7 @@ import ./lab { Command, Reply }
 import ./owner { Request }
 import ./refusal { Refusal }
 import ./rounding
-import ./scan { ChannelCount, Intensity, Name, Scan, Time }
+import ./scan { ChannelCount, Gap, Intensity, Name, Scan, Time }
 
 const default_wait = 30s
 const max_wait = 1h
@@ -21,7 +21,8 @@ pub fn parse(line: [u8]) -> Request {
 
 fn parse_command(words: [Str]) -> Command {
   match words {
-    ["OPEN", run, channels] => :open(parse_name(run), parse_channels(channels))
+    ["OPEN", run, channels] => :open(parse_name(run), parse_channels(channels), none)
+    ["OPEN", run, channels, gap] => :open(parse_name(run), parse_channels(channels), parse_gap(gap))
     ["SAMPLE", run, sample, time, ..] =>
       :sample(parse_name(run), parse_name(sample), parse_scan(time, words[4..]))
     ["BLANK", run, time, ..] => :blank(parse_name(run), parse_scan(time, words[3..]))
@@ -37,6 +38,11 @@ fn parse_name(word: Str) -> Name { Name.of(word) else fail Refusal.bad_name }
 fn parse_channels(word: Str) -> ChannelCount {
   number = word.parse_digits(10) else fail Refusal.bad_channels
   ChannelCount.of(number) else fail Refusal.bad_channels
+}
+
+fn parse_gap(word: Str) -> Gap {
+  number = word.parse_digits(10) else fail Refusal.bad_gap
+  Gap.of(number) else fail Refusal.bad_gap
 }
 
 fn parse_scan(time: Str, intensities: [Str]) -> Scan {

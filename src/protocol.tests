@@ -2,10 +2,13 @@ test "a malformed request is told what's wrong" {
   expect parse("open r 1") fails :unknown_command
   expect parse([0xff]) fails :unknown_command
   expect parse(
-    each("OPEN r", "OPEN r 1 1", "SAMPLE r s", "BLANK r", "RESULT r")
+    each("OPEN r", "OPEN r 1 1 1", "SAMPLE r s", "BLANK r", "RESULT r")
   ) fails :bad_arguments
   expect parse("OPEN {each("a/b", "é", "a".repeat(65))} 1") fails :bad_name
   expect parse("OPEN r {each("0", "8193", "-1", "two")}") fails :bad_channels
+  expect parse(
+    "OPEN r 1 {each("0", "-1", "1.5", "1e3", "1000000000000001", "9".repeat(30))}"
+  ) fails :bad_gap
   expect parse("BLANK r {each("-1", "1.5", "1000000000000001", "9".repeat(30))} 1") fails :bad_time
   expect parse("RESULT r s {each("-1", "1s", "3600001", "9223372036854775807")}") fails :bad_wait
 }
@@ -31,7 +34,9 @@ test "every name in a request is checked" {
 
 test "each limit's own value is allowed" {
   name = each("r", "azAZ09.-_", "R".repeat(64))
-  expect parse("OPEN {name} 8192") is :command(:open(run, 8192)) and run == name
+  expect parse("OPEN {name} 8192") is :command(:open(run, 8192, none)) and run == name
+  expect parse("OPEN r 2 1") == :command(:open("r", 2, 1))
+  expect parse("OPEN r 2 1000000000000000") == :command(:open("r", 2, 1_000_000_000_000_000))
   expect parse("RESULT r s 3600000") == :result("r", "s", 1h)
   expect parse("SAMPLE r s 1000000000000000 -1000000000000") == :command(:sample("r", "s", Scan {
     time: 1_000_000_000_000_000,

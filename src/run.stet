@@ -3,7 +3,7 @@ must only panic explicitly
 
 import ./drift
 import ./refusal { Refusal }
-import ./scan { ChannelCount, Level, Name, Scan, Time }
+import ./scan { ChannelCount, Gap, Level, Name, Scan, Time }
 
 // `before` and `after` are positions among the run's blanks. They're the same for a sample that was
 // taken at a blank's own time.
@@ -13,6 +13,7 @@ pub data Sample { scan: Scan, status: Status }
 
 pub type Run {
   pub readonly channels: ChannelCount,
+  pub readonly gap: Gap?,
   pub readonly blanks: List<Scan> = [],
   pub readonly samples: Map<Name, Sample> = Map(),  // In order of arrival.
   pub readonly is_closed: Bool = false,
@@ -20,10 +21,20 @@ pub type Run {
   claim every blank in @blanks { blank.intensities.size == @channels }
   claim every _, sample in @samples { sample.scan.intensities.size == @channels }
   claim every i in 0..@blanks.size, j in 0..i { @blanks[j].time < @blanks[i].time }
+  claim if @gap is some(gap) {
+    every i in 1..@blanks.size { @blanks[i].time - @blanks[i - 1].time <= gap }
+  }
 
   // Every sample's status is right for all of the blanks, including those that came after it.
   claim every _, sample in @samples {
     is_right(sample.status, sample.scan.time, @blanks, @is_closed)
+  }
+
+  // No sample is corrected by two blanks that are further apart than the gap.
+  claim every _, sample in @samples {
+    if @gap is some(gap) and sample.status is :corrected(before, after) {
+      @blanks[after].time - @blanks[before].time <= gap
+    }
   }
 
   claim every method { keeps_history(old self, self) }
@@ -31,6 +42,7 @@ pub type Run {
 // No scan is lost or altered, and nor is the status of a sample that has been released.
 pub spec fn keeps_history(before: Run, after: Run) -> Bool {
   after.channels == before.channels
+    and after.gap == before.gap
     and (after.is_closed or not before.is_closed)
     and after.blanks.size >= before.blanks.size
     and (every i, blank in before.blanks { after.blanks[i] == blank })
@@ -60,14 +72,18 @@ pub proof fn only_one_status_is_right(run: Run, time: Time, a: Status, b: Status
   claim a == b
 }
 
-pub spec fn Run.is_new(self, channels: Int) -> Bool {
-  @channels == channels and @blanks.is_empty() and @samples.is_empty() and not @is_closed
+pub spec fn Run.is_new(self, channels: Int, gap: Gap?) -> Bool {
+  @channels == channels
+    and @gap == gap
+    and @blanks.is_empty()
+    and @samples.is_empty()
+    and not @is_closed
 }
 
-pub fn Run.new(channels: ChannelCount) -> Run {
-  claim result.is_new(channels)
+pub fn Run.new(channels: ChannelCount, gap: Gap? = none) -> Run {
+  claim result.is_new(channels, gap)
 
-  Run { channels }
+  Run { channels, gap }
 }
 
 // ## What each change does
@@ -77,6 +93,7 @@ pub fn Run.new(channels: ChannelCount) -> Run {
 
 pub spec fn adds_sample(before: Run, after: Run, name: Name, scan: Scan) -> Bool {
   after.channels == before.channels
+    and after.gap == before.gap
     and after.is_closed == before.is_closed
     and after.blanks == before.blanks
     and (after.samples.get(name) is some(sample) and sample.scan == scan)
@@ -87,6 +104,7 @@ pub spec fn adds_sample(before: Run, after: Run, name: Name, scan: Scan) -> Bool
 
 pub spec fn adds_blank(before: Run, after: Run, blank: Scan) -> Bool {
   after.channels == before.channels
+    and after.gap == before.gap
     and after.is_closed == before.is_closed
     and after.blanks == before.blanks + [blank]
     and has_same_samples(before, after)
@@ -94,6 +112,7 @@ pub spec fn adds_blank(before: Run, after: Run, blank: Scan) -> Bool {
 
 pub spec fn closes(before: Run, after: Run) -> Bool {
   after.channels == before.channels
+    and after.gap == before.gap
     and after.is_closed
     and after.blanks == before.blanks
     and has_same_samples(before, after)
@@ -113,6 +132,13 @@ pub spec fn Run.can_take(self, scan: Scan) -> Bool {
   not @is_closed
     and scan.intensities.size == @channels
     and every blank in @blanks { blank.time <= scan.time }
+}
+
+// A blank also needs a time of its own, which is within any gap unless it's the first.
+pub spec fn Run.can_take_blank(self, blank: Scan) -> Bool {
+  @can_take(blank)
+    and (every other in @blanks { other.time != blank.time })
+    and if @gap is some(gap) and @blanks.last() is some(last) { blank.time <= last.time + gap }
 }
 
 fn Run.check_can_take(self, scan: Scan) {
@@ -139,15 +165,17 @@ pub fn Run.add_sample(edit self, name: Name, take scan: Scan) -> List<Name> {
 
 // Returns the names of the samples that this releases, in order of arrival.
 pub fn Run.add_blank(edit self, take blank: Scan) -> List<Name> {
-  claim succeeds
-    == ((old self).can_take(old blank)
-      and every other in old @blanks { other.time != (old blank).time })
+  claim succeeds == (old self).can_take_blank(old blank)
   claim if succeeds { adds_blank(old self, self, old blank) }
   claim if succeeds { lists_releases(result, old self, self) }
   claim if fails { identical(self, old self) }
 
   @check_can_take(blank)
-  if @blanks.last()?.time == blank.time { fail Refusal.blank_exists }
+  if @blanks.last() is some(last) {
+    if blank.time == last.time { fail Refusal.blank_exists }
+    if @gap is some(gap) and blank.time - last.time > gap { fail Refusal.too_late }
+  }
+
   @blanks.push(blank)
   release_held(edit @samples, time => status_at(time, @blanks))
 }
@@ -209,6 +237,9 @@ pub type Outcome =
 pub fn Run.outcome(self, name: Name) -> Outcome {
   claim succeeds == @samples.has(name)
   claim if succeeds { reports(result, @samples[name], @blanks) }
+  claim if succeeds and @gap is some(gap) and result is :corrected(before, after, _) {
+    after - before <= gap
+  }
 
   Sample { scan, status } = @samples.get(name) else fail Refusal.no_such_sample
   match status {

@@ -7,6 +7,7 @@ pub const max_time = 1_000_000_000_000_000
 pub type Name = Text where is_name(it)  // The name of a run or of a sample.
 pub type ChannelCount = Int where 1 <= it <= max_channels
 pub type Time = Int where 0 <= it <= max_time  // In milliseconds, on the instrument's clock.
+pub type Gap = Int where 1 <= it <= max_time   // The most milliseconds from one blank to the next.
 
 // Decimals are exact, so a correction doesn't depend on how a machine rounds floats.
 pub type Level = Decimal(6)
