@@ -74,8 +74,12 @@ rounded value is the reading from then on, and has to be from -10^12 to 10^12. *
 a millionth reads as 0,** so scale very small units before you send them.
 
 ## What's proved
-The proofs start at a request that has been parsed, and end at a reply or a log line that has yet to
-be written out as text. They don't say that a log line reaches its reader.
+Apart from rounding, the proofs start at a request that has been parsed, and end at a reply or a log
+line that has yet to be written out as text. They don't say that a log line reaches its reader.
+
+**For an intensity** that Stet's decimal library can't read exactly, and splits into a sign, digits
+and an exponent: it's rounded to the nearest millionth, and a tie to the even one, unless it's far
+out of range. One that the library does read exactly is left as it is.
 
 **For a run,** whatever scans it's given and in whatever order:
 - A sample is corrected only by the nearest blank at or before its time and the nearest at or after it.
@@ -119,7 +123,8 @@ that can. Running out of memory isn't covered.
 
 ## What's only tested
 - Reading requests and writing replies, getting each reply to its connection, and which code a refused
-  command gets.
+  command gets. That includes which words count as numbers, how the library reads or splits them, and
+  that the range is checked after rounding.
 - Keeping the waits from one look to the next, waking in time for a deadline, that a wait holds up no
   other connection, and that the limit on waits leaves room for other clients.
 - A blank's log line, the other fields of a release's line, and how numbers are written.
@@ -132,5 +137,6 @@ A run, and the whole server's replies and log, are also compared with plain mode
 server with exact fractions at the largest sizes.
 
 ## What's checked at run time
-Each name, time, intensity, number of channels and wait is checked against its limits as it's read.
+Each name, time, intensity, number of channels, gap and wait is checked against its limits as it's
+read.
 Free memory is checked before each `OPEN`, new sample and blank.
