@@ -56,21 +56,14 @@ fn nearest_whole(digits: [u8], shift: Int) -> Int? {
   }
 
   point = digits.size + shift
-  if point < 0 {
+  if point < 0 {  // The number is under a tenth.
     proof value_is_bounded(digits)
     proof pow10_grows(digits.size + 1, -shift)
     return 0
   }
 
-  proof value_splits(digits, point)
-  proof value_splits(digits[point..], 1)
+  proof value_splits_at_digit(digits, point)
   proof value_is_bounded(digits[point + 1..])
-  spec tenth = pow10(-shift - 1)
-  spec rest = value_of_digits(digits[point + 1..], 10)
-  prove pow10(-shift) == 10 * tenth
-  prove digits[point..][1..] == digits[point + 1..]
-  prove value_of_digits(digits[point..][..1], 10) == digits[point] - 48
-  prove value_of_digits(digits[point..], 10) == (digits[point] - 48) * tenth + rest
   whole = if point == 0 { 0 } else { try digits[..point].parse_digits(10) }
   is_up = match digits[point] {
     '5' => whole % 2 == 1 or digits[point + 1..].any(digit => digit != '0')
@@ -80,12 +73,27 @@ fn nearest_whole(digits: [u8], shift: Int) -> Int? {
   if is_up { whole.checked_add(1) } else { whole }
 }
 
+// ## Facts about digits
+
 proof fn value_splits(digits: [u8], at: Int) {
   require 0 <= at <= digits.size
 
   claim value_of_digits(digits, 10)
     == value_of_digits(digits[..at], 10) * pow10(digits.size - at)
       + value_of_digits(digits[at..], 10)
+}
+
+proof fn value_splits_at_digit(digits: [u8], at: Int) {
+  require 0 <= at < digits.size
+
+  claim value_of_digits(digits, 10)
+    == value_of_digits(digits[..at], 10) * pow10(digits.size - at)
+      + digit_of(digits[at]) * pow10(digits.size - at - 1)
+      + value_of_digits(digits[at + 1..], 10)
+
+  value_splits(digits, at)
+  value_splits(digits[at..], 1)
+  prove value_of_digits(digits[at..][..1], 10) == digit_of(digits[at])
 }
 
 proof fn value_is_bounded(digits: [u8]) {
