@@ -29,10 +29,6 @@ None.
 - The log may drop lines for a slow reader, even at a shutdown, so long as it says how many.
 - Waits may take three quarters of the connections. One counts until it ends, even if its client has
   gone.
-- An intensity is rounded once, from its digits as written, to the nearest millionth, and a tie to
-  the even one. The rounded value is the reading from then on, and is what has to be in range.
-- A blank that's more than the run's gap after its last blank is `too_late`. The gap doesn't apply to
-  samples or to the first blank, and a run without one has no limit.
 - Samples may arrive out of order, as long as none is earlier than the last blank. A blank releases
   the held samples up to its own time, and later ones stay held.
 - A sample with the same time as a blank is bracketed by that blank alone, whichever arrives first.

@@ -52,9 +52,9 @@ A request is one line of words, and gets one line back. Here `>` is sent and `<`
 - `PENDING` means that the sample is still held, so ask again.
 
 A gap, from 1 to 10^15, catches a blank with a mistaken time. One that's more than the gap after the
-run's last blank gets `ERR too_late`. The gap doesn't apply to samples, and a run opened without one
-has no limit. A mistake in the first blank, or within the gap, isn't caught. A lab that really
-overruns its gap has to close the run and open another.
+run's last blank gets `ERR too_late`. The gap doesn't apply to samples or to the first blank, and a
+run opened without one has no limit. A mistake in the first blank, or within the gap, isn't caught.
+A lab that really overruns its gap has to close the run and open another.
 
 Waiting requests may take up three quarters of the connections that the server has room for, which
 leaves the rest for the blanks that they're waiting for. Past that, a `RESULT` that would have to wait
