@@ -91,7 +91,7 @@ proof fn value_splits_at_digit(digits: [u8], at: Int) {
       + digit_of(digits[at]) * pow10(digits.size - at - 1)
       + value_of_digits(digits[at + 1..], 10)
 
-  value_splits(digits, at)  // Split before the digit,
+  value_splits(digits, at)       // Split before the digit,
   value_splits(digits[at..], 1)  // and then after it.
 }
 
