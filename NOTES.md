@@ -19,13 +19,24 @@ None.
    or fewer is kept exactly.
 10. If I gave my run a gap, none of its samples is corrected by two blanks that are further apart
     than that.
+11. With `--data`, what the server has told anyone stays true through any stop, kill or power failure:
+    no scan that it took is lost or altered, and no released result changes.
+12. A restart with `--data` releases no sample, and makes none be released twice.
+13. `LIST` names each of my run's samples once, and agrees with `RESULT` about it.
 
 ## Other rules
 - A blank's drift is its own reading, and is subtracted, channel by channel.
 - A second blank at the same time is refused.
 - A sample from before the run's first blank is flagged when that blank arrives.
 - A scan is a blank or a sample from the moment it's announced, and can't be marked afterward.
-- Runs are kept only in memory.
+- Without `--data`, runs are kept only in memory, and no file is written.
+- With `--data`, a change is on the disk before it's answered, shown or logged. One that got no answer
+  has happened wholly or not at all. Starting logs no old blank or release.
+- A change that can't be saved gets `not_saved`, after every other reason to refuse it. If the server
+  can't tell whether it was saved, the connection is closed with no reply.
+- A folder that can't be used, is in use or is damaged stops the server with 1 before it listens.
+- Whatever the server took, it can start again with the same memory. Forgotten runs don't make the
+  folder or the time to start grow without end.
 - The log may drop lines for a slow reader, even at a shutdown, so long as it says how many.
 - Waits may take three quarters of the connections. One counts until it ends, even if its client has
   gone.
@@ -47,7 +58,8 @@ None.
   if its client leaves replies unread until the server has been unable to send for a minute.
 - The log has a line for each blank, correction and flag, with the first 32 channels and then `...`
   if there are more.
-- SIGTERM ends each wait with `PENDING`, and then logs the samples still held as unbracketed.
+- SIGTERM ends each wait with `PENDING`, and then logs the samples still held as unbracketed. With
+  `--data` it leaves them held, and logs only how many they are.
 - When memory is short, `OPEN` and `SAMPLE` get `server_full`, and a little later so does `BLANK`.
-  Results, closing and forgetting still work, though a connection may be reset if many send wide
-  scans at once. No run is ever forgotten automatically.
+  Results, lists, closing and forgetting still work, though a connection may be reset if many send
+  wide scans at once. No run is ever forgotten automatically.
