@@ -2,6 +2,7 @@
 must only panic explicitly
 
 import server/config
+import ./listing
 import ./refusal { Refusal }
 import ./run {
   Outcome, Run, adds_blank, adds_sample, closes, keeps_history, lists_releases, reports,
@@ -23,7 +24,15 @@ pub type Command =
   | close(run: Name)
   | forget(run: Name)
 
-pub type Reply = done | released(count: Size) | outcome(Outcome) | refused(Refusal)
+// What RUNS and LIST ask for.
+pub type Listing = runs | samples(run: Name)
+
+pub type Reply =
+  | done
+  | released(count: Size)
+  | outcome(Outcome)
+  | listed(line: Frozen<Text>)
+  | refused(Refusal)
 
 pub type Lab { runs: Map<Name, Run> = Map() }
   // Whatever is done to the lab, a run keeps its scans and results until it's closed and forgotten.
@@ -52,6 +61,16 @@ pub fn Lab.result(self, name: Name, sample: Name) -> Reply {
   run = @runs.get(name) else return :refused(:no_such_run)
   outcome = run.outcome(sample) catch refusal { return :refused(refusal) }
   :outcome(outcome)
+}
+
+pub fn Lab.list(self, wanted: Listing) -> Reply {
+  match wanted {
+    :runs => :listed(Frozen.of(listing.runs_line(@runs)))
+    :samples(name) => {
+      run = @runs.get(name) else return :refused(:no_such_run)
+      :listed(Frozen.of(listing.samples_line(run)))
+    }
+  }
 }
 
 pub fn Lab.handle(edit self, take command: Command) -> Reply {

@@ -263,6 +263,53 @@ test "a shutdown doesn't wait for an idle client" {
   })
 }
 
+// ## Lists
+
+test "RUNS has every run, open or closed, in ASCII order" {
+  with_server(() => {
+    expect send("script", "RUNS") == "RUNS"
+    for run in ["mon", "_", "a9", "Mon", "..", "gone", "a10", "-", "a"] {
+      expect send("instrument", "OPEN {run} 1") == "OK"
+    }
+
+    expect send("chemist", "CLOSE Mon\nCLOSE gone\nFORGET gone") == "OK 0\nOK 0\nOK"
+    expect send("script", "RUNS") == "RUNS - .. Mon _ a a10 a9 mon"
+  })
+}
+
+test "LIST has a run's state, its last blank, and its samples in order of arrival" {
+  with_server(() => {
+    expect_replies([
+      ("LIST r", "ERR no_such_run"),
+      ("OPEN r 1", "OK"),
+      ("LIST r", "LIST open -"),
+      ("SAMPLE r z 30 1", "OK"),
+      ("SAMPLE r a 5 1", "OK"),
+      ("BLANK r 10 1", "OK 1"),
+      ("SAMPLE r m 15 1", "OK"),
+      ("BLANK r 20 1", "OK 1"),
+      ("LIST r", "LIST open 20 z:held a:unbracketed m:corrected"),
+      ("CLOSE r", "OK 1"),
+      ("LIST r", "LIST closed 20 z:unbracketed a:unbracketed m:corrected"),
+    ])
+  })
+}
+
+test "without a folder, a stop flags what was listed as held, and nothing is written" {
+  with_server(() => {
+    expect_replies([
+      ("RUNS", "RUNS"),
+      ("OPEN r 1", "OK"),
+      ("SAMPLE r a 5 10", "OK"),
+      ("LIST r", "LIST open - a:held"),
+    ])
+    since = checkpoint()
+    send_sigterm()
+    expect since.was_logged(`unbracketed run="r" sample="a"`)
+    expect scenarios.count_writes_containing("r") == 0
+  })
+}
+
 // ## Waiting
 
 test "every request that waits for a sample is answered when the sample is released" {
@@ -552,9 +599,10 @@ test "the server's replies and log agree with the model, over several runs" (see
       run = run_names[rng.below(run_names.size)]
       step = random_step(edit rng, lab.last_blank_time(run) else 0)
 
-      // Each step is followed by asking for all the samples of some run.
+      // Each step is followed by asking for all the samples of some run, and for the lists.
       asked = run_names[rng.below(run_names.size)]
-      for (name, next) in [(run, step)] + sample_names.map(sample => (asked, Step.result(sample))) {
+      questions = sample_names.map(sample => Step.result(sample)) + [:list, :runs]
+      for (name, next) in [(run, step)] + questions.map(question => (asked, question)) {
         effect = lab.take_step(name, next)
         lines.push(model.line(name, next))
         replies.push(effect.reply)

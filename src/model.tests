@@ -8,6 +8,8 @@ pub type Step =
   | sample(name: Text, reading: Reading)
   | blank(Reading)
   | result(name: Text)
+  | list
+  | runs
   | close
   | forget
 
@@ -33,6 +35,8 @@ pub fn line(run: Str, step: Step) -> Text {
     :sample(name, reading) => "SAMPLE {run} {name} {reading.time} {words(reading.values)}"
     :blank(reading) => "BLANK {run} {reading.time} {words(reading.values)}"
     :result(name) => "RESULT {run} {name} 0"
+    :list => "LIST {run}"
+    :runs => "RUNS"
     :close => "CLOSE {run}"
     :forget => "FORGET {run}"
   }
@@ -61,6 +65,8 @@ pub fn Model.take_step(edit self, name: Str, step: Step) -> Effect {
       Effect { reply: "OK {released.size}", log: [logged] + released }
     }
     :result(sample) => Effect { reply: @runs[name].release(sample)?.reply else "PENDING" }
+    :list => Effect { reply: @runs[name].list() }
+    :runs => Effect { reply: (["RUNS"] + @runs.keys().sorted()).join(" ") }
     :close => {
       was = copy @runs[name]
       @runs[name].is_closed = true
@@ -75,6 +81,7 @@ pub fn Model.take_step(edit self, name: Str, step: Step) -> Effect {
 }
 
 fn Model.refusal(self, name: Str, step: Step) -> Text? {
+  if step is :runs { return none }
   if step is :open(_, _) {
     return if @runs.has(name) { "run_exists" } else { none }
   }
@@ -97,6 +104,17 @@ fn Model.refusal(self, name: Str, step: Step) -> Text? {
 fn ModelRun.is_past_gap(self, time: Int) -> Bool {
   gap = @gap else return false
   not @blanks.is_empty() and @blanks.all(blank => blank.time + gap < time)
+}
+
+// Each sample's word is taken from the reply to RESULT.
+fn ModelRun.list(self) -> Text {
+  state = if @is_closed { "closed" } else { "open" }
+  last = @blanks.max_by(blank => blank.time).map(blank => "{blank.time}") else "-"
+  samples = @samples.map((name, _) => {
+    " {name}:{(@release(name)?.reply else "HELD").cut(' ').0.lower_ascii()}"
+  })
+
+  "LIST {state} {last}{samples.join("")}"
 }
 
 // What's said of a released sample: its reply, and how its log line begins and ends.

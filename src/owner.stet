@@ -3,13 +3,16 @@
 import tasks
 import server/listener
 import server/mailbox
-import ./lab { Command, Lab, Reply }
+import ./lab { Command, Lab, Listing, Reply }
 import ./scan { Name }
 
 // SIGTERM doesn't wake this task, so it looks this often while anyone is waiting.
 const shutdown_check_interval = 500ms
 
-pub type Request = command(Command) | result(run: Name, sample: Name, wait: Duration)
+pub type Request =
+  | command(Command)
+  | result(run: Name, sample: Name, wait: Duration)
+  | list(Listing)
 
 pub shared port Requests = mailbox.Mailbox<Request, Reply>
 
@@ -52,6 +55,7 @@ pub fn serve(max_waiters: Size) {
         :command(command) => Requests.reply(ticket, lab.handle(command))
         :result(run, sample, wait) =>
           answer_or_keep(edit waiters, max_waiters, lab, ticket, run, sample, wait)
+        :list(wanted) => Requests.reply(ticket, lab.list(wanted))
       }
     }
 

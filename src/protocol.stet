@@ -14,7 +14,9 @@ pub fn parse(line: [u8]) -> Request {
   match words[..] {
     ["RESULT", run, sample] => :result(parse_name(run), parse_name(sample), default_wait)
     ["RESULT", run, sample, wait] => :result(parse_name(run), parse_name(sample), parse_wait(wait))
-    ["RESULT", ..] => fail Refusal.bad_arguments
+    ["RUNS"] => :list(:runs)
+    ["LIST", run] => :list(:samples(parse_name(run)))
+    ["RESULT" | "RUNS" | "LIST", ..] => fail Refusal.bad_arguments
     else => :command(parse_command(words))
   }
 }
@@ -73,6 +75,7 @@ pub fn format(reply: Reply) -> Text {
     :outcome(:corrected(before, after, intensities)) =>
       "CORRECTED {before} {after} {scan.format_levels(intensities)}\n"
     :outcome(:unbracketed(raw)) => "UNBRACKETED {scan.format_levels(raw)}\n"
+    :listed(line) => line.value
     :refused(refusal) => "ERR {refusal.name} {refusal.explanation}\n"
   }
 }

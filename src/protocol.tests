@@ -15,7 +15,16 @@ test "a malformed request is told what's wrong" {
 
 test "a command with a word too many or too few isn't carried out" {
   expect parse(
-    each("CLOSE", "CLOSE r q", "FORGET", "FORGET r q", "RESULT r s 1 1")
+    each(
+      "CLOSE",
+      "CLOSE r q",
+      "FORGET",
+      "FORGET r q",
+      "RESULT r s 1 1",
+      "RUNS r",
+      "LIST",
+      "LIST r q",
+    )
   ) fails :bad_arguments
 }
 
@@ -28,6 +37,7 @@ test "every name in a request is checked" {
     "RESULT r * 0",
     "CLOSE *",
     "FORGET *",
+    "LIST *",
   )
   expect parse(line) fails :bad_name
 }

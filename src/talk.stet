@@ -31,7 +31,7 @@ pub fn handle_connection(edit connection: listener.Connection) {
     if line.trim().is_empty() { continue }
 
     reply = respond(edit connection, line)
-    connection.send(protocol.format(reply))
+    send_reply(edit connection, reply)
 
     // The client may be speaking another protocol, so its later lines mustn't run as commands.
     if reply is :refused(:unknown_command) { return }
@@ -48,6 +48,12 @@ fn respond(edit connection: listener.Connection, line: [u8]) -> Reply {
     logging.error("a request got no answer", [("cause", "{failure}")])
     fail listener.EndReason.aborted
   }
+}
+
+fn send_reply(edit connection: listener.Connection, reply: Reply) {
+  // A list isn't copied, since it can be larger than a connection's memory.
+  if reply is :listed(line) { return connection.send(line.value) }
+  connection.send(protocol.format(reply))
 }
 
 // The listener calls this whenever a connection ends, unless handle_connection returned normally.
