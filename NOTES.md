@@ -63,3 +63,5 @@ None.
 - When memory is short, `OPEN` and `SAMPLE` get `server_full`, and a little later so does `BLANK`.
   Results, lists, closing and forgetting still work, though a connection may be reset if many send
   wide scans at once. No run is ever forgotten automatically.
+- When memory is short, lists of over 64 KB are sent one at a time, so one may wait for another's
+  client to read it.

@@ -17,6 +17,9 @@ const max_samples = 100_000
 // once the server has stopped taking samples.
 const memory_kept_for_blanks = 8 << 20
 
+// A list of up to this many bytes fits in the memory that's allowed for its connection.
+const max_short_list_size = 64 << 10
+
 pub type Command =
   | open(run: Name, channels: ChannelCount, gap: Gap?)
   | sample(run: Name, sample: Name, scan: Scan)
@@ -61,6 +64,17 @@ pub fn Lab.result(self, name: Name, sample: Name) -> Reply {
   run = @runs.get(name) else return :refused(:no_such_run)
   outcome = run.outcome(sample) catch refusal { return :refused(refusal) }
   :outcome(outcome)
+}
+
+// Whether scans would still have room while this list waits for its client to read it, and one more
+// list of its size does too.
+pub fn Lab.has_room_to_list(self, wanted: Listing) -> Bool {
+  size = match wanted {
+    :runs => listing.runs_size(@runs)
+    :samples(name) => listing.samples_size(@runs.get(name) else return true)
+  }
+
+  size <= max_short_list_size or config.has_memory_for_growth(memory_kept_for_blanks + 3 * size)
 }
 
 pub fn Lab.list(self, wanted: Listing) -> Reply {

@@ -32,9 +32,9 @@ table word(status: Status) -> Str {
 }
 
 // These two return the most bytes that can follow a line's first words.
-fn runs_size(runs: Map<Name, Run>) -> Int { size_of_names(runs, " ".size) }
+pub fn runs_size(runs: Map<Name, Run>) -> Int { size_of_names(runs, " ".size) }
 
-fn samples_size(run: Run) -> Int { size_of_names(run.samples, " :unbracketed".size) }
+pub fn samples_size(run: Run) -> Int { size_of_names(run.samples, " :unbracketed".size) }
 
 fn size_of_names<T>(named: Map<Name, T>, bytes_beside_each: Int) -> Int {
   var size = "\n".size

@@ -8,6 +8,7 @@ must only panic explicitly
 
 import cli
 import net
+import semaphore
 import tasks
 import server/listener
 import server/mailbox
@@ -46,7 +47,7 @@ fn ignore_hang_ups() {
 // The exit code is 2 for a bad option, and 1 for any other failure.
 fn main() {
   options = cli.read<Options>("drift-server")
-  with owner.Requests = mailbox.new() {
+  with owner.Requests = mailbox.new(), talk.ListTurns = semaphore.Semaphore.new(1) {
     has_listened = tasks.cancel_when(
       () => serve_connections(options.listen),
       () => owner.serve(talk.max_waiters()),

@@ -12,7 +12,8 @@ const shutdown_check_interval = 500ms
 pub type Request =
   | command(Command)
   | result(run: Name, sample: Name, wait: Duration)
-  | list(Listing)
+  | list(Listing)          // This gets `server_full` if the list would crowd out scans.
+  | list_in_turn(Listing)  // This doesn't, so only one connection at a time may ask it.
 
 pub shared port Requests = mailbox.Mailbox<Request, Reply>
 
@@ -55,7 +56,9 @@ pub fn serve(max_waiters: Size) {
         :command(command) => Requests.reply(ticket, lab.handle(command))
         :result(run, sample, wait) =>
           answer_or_keep(edit waiters, max_waiters, lab, ticket, run, sample, wait)
-        :list(wanted) => Requests.reply(ticket, lab.list(wanted))
+        :list(wanted) if not lab.has_room_to_list(wanted) =>
+          Requests.reply(ticket, :refused(:server_full))
+        :list(wanted) | :list_in_turn(wanted) => Requests.reply(ticket, lab.list(wanted))
       }
     }
 

@@ -1,10 +1,11 @@
 // Handles one connection: it reads each line, passes the request to the owner, and sends the reply.
 import logging
 import net
+import semaphore
 import tasks
 import server/listener
-import ./lab { Reply }
-import ./owner
+import ./lab { Listing, Reply }
+import ./owner { Request }
 import ./protocol
 
 // The most channels take 217 KiB when each is a float printed in full, as by "%.18e".
@@ -24,25 +25,45 @@ pub const options: listener.Options = listener.Options {
 // blank that they're waiting for could be turned away.
 pub fn max_waiters() -> Size { options.effective_max_connections() * 3 / 4 }
 
+// When memory is short, long lists are written and sent one at a time.
+pub shared port ListTurns = semaphore.Semaphore
+
 pub fn handle_connection(edit connection: listener.Connection) {
   loop {
     connection.mark_idle()  // A shutdown doesn't wait for a connection that is between requests.
     line = connection.read_line(max_line_size)
     if line.trim().is_empty() { continue }
 
-    reply = respond(edit connection, line)
-    send_reply(edit connection, reply)
+    request = protocol.parse(line) catch refusal {
+      send_reply(edit connection, :refused(refusal))
 
-    // The client may be speaking another protocol, so its later lines mustn't run as commands.
-    if reply is :refused(:unknown_command) { return }
+      // The client may be speaking another protocol, so its later lines mustn't run as commands.
+      if refusal is :unknown_command { return }
+      continue
+    }
+
+    // The replies to the client's earlier lines mustn't be held back while this one waits.
+    if request is :result(_, _, wait) and wait > 0s { connection.flush() }
+    match take request {
+      :list(wanted) => send_list(edit connection, wanted)
+      other => send_reply(edit connection, ask(other))
+    }
   }
 }
 
-fn respond(edit connection: listener.Connection, line: [u8]) -> Reply {
-  request = protocol.parse(line) catch refusal { return :refused(refusal) }
+fn send_list(edit connection: listener.Connection, wanted: Listing) {
+  reply = ask(:list(wanted))
+  if reply is not :refused(:server_full) { return send_reply(edit connection, reply) }
 
-  // The replies to the client's earlier lines mustn't be held back while this one waits.
-  if request is :result(_, _, wait) and wait > 0s { connection.flush() }
+  connection.flush()
+  semaphore.with_permit(ListTurns, () => {
+    send_reply(edit connection, ask(:list_in_turn(wanted)))
+  }) catch tasks.CancelReason(_) {
+    fail listener.EndReason.aborted
+  }
+}
+
+fn ask(take request: Request) -> Reply {
   owner.ask(request) catch failure {
     // The request may have been carried out, so no reply would be truthful.
     logging.error("a request got no answer", [("cause", "{failure}")])

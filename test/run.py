@@ -3,6 +3,7 @@
 # sizes and a full memory. It starts in an empty folder, with the program in PROGRAM and a free port
 # in PORT.
 import fcntl
+import itertools
 import os
 import random
 import select
@@ -12,6 +13,7 @@ import struct
 import subprocess
 import termios
 import time
+from concurrent.futures import ThreadPoolExecutor
 from contextlib import ExitStack, contextmanager
 from fractions import Fraction
 
@@ -48,6 +50,14 @@ class Client:
     def expect(self, line, wanted):
         reply = self.ask(line)
         assert reply == wanted, f"{line[:60]}: {reply[:100]}"
+
+    # Returns the replies. The lines go in batches, so that neither side waits for the other to read.
+    def ask_all(self, lines):
+        lines, replies = iter(lines), []
+        while batch := list(itertools.islice(lines, 500)):
+            self.send(*batch)
+            replies += [self.receive() for _ in batch]
+        return replies
 
     def has_reply(self):
         return bool(select.select([self.socket], [], [], 0)[0])
@@ -205,6 +215,62 @@ def a_full_server_still_corrects_what_it_holds():
     assert count_logged("warn: unbracketed ") == 1
 
 
+def ask_on_many_connections(line, connections):
+    def ask(_):
+        with Client() as script:
+            script.send(line)
+            script.socket.shutdown(socket.SHUT_WR)
+            return script.receive()
+
+    with ThreadPoolExecutor(connections) as pool:
+        return set(pool.map(ask, range(connections)))
+
+
+# Returns how many of the lines were taken before the server was full.
+def fill(client, line_for):
+    for taken in itertools.count(0, 100):
+        replies = client.ask_all(line_for(n) for n in range(taken, taken + 100))
+        for n, reply in enumerate(replies):
+            if not reply.startswith("OK"):
+                assert reply.startswith("ERR server_full "), reply
+                return taken + n
+
+
+def the_longest_list_is_whole_and_crowds_out_no_scan():
+    names = [f"{n:064}" for n in range(MAX_SAMPLES)]
+    listed = "LIST closed -" + "".join(f" {name}:unbracketed" for name in names)
+    ones = " 1" * MAX_CHANNELS
+    with server("96M") as client, ExitStack() as clients:
+        client.expect("OPEN r 1", "OK")
+        assert set(client.ask_all(f"SAMPLE r {name} 5 1" for name in names)) == {"OK"}
+        client.expect("CLOSE r", f"OK {MAX_SAMPLES}")
+
+        stalled = [clients.enter_context(Client()) for _ in range(20)]
+        stalled[0].send("LIST r")
+        client.expect("LIST r", listed)
+        for script in stalled[1:]:
+            script.send("LIST r")
+        time.sleep(1)
+        client.expect(f"OPEN wide {MAX_CHANNELS}", "OK")
+        client.expect(f"SAMPLE wide s 1{ones}", "OK")
+        client.expect("LIST wide", "LIST open - s:held")
+        clients.close()
+
+        assert ask_on_many_connections("LIST r", 20) == {listed}
+        fill(client, lambda n: f"BLANK wide {n}{ones}")
+        assert ask_on_many_connections("LIST r", 20) == {listed}
+
+
+def a_server_that_is_full_of_runs_lists_them_all():
+    with server("128M") as client:
+        opened = fill(client, lambda n: f"OPEN {10**9 - n:064} 1")
+        (reply,) = ask_on_many_connections("RUNS", 8)
+        assert len(reply) > 16 << 20  # That's more than a connection's own memory.
+        names = reply.split()[1:]
+        assert names == sorted(set(names))
+        assert names[-opened:] == [f"{10**9 - n:064}" for n in reversed(range(opened))]
+
+
 def a_connection_with_no_room_is_told_so():
     with server("64M") as client, ExitStack() as clients:
         client.expect("OPEN r 1", "OK")
@@ -358,6 +424,8 @@ for check in (
     readings_are_rounded_as_exact_fractions_are,
     one_blank_releases_a_full_run_to_many_waiting_clients,
     a_full_server_still_corrects_what_it_holds,
+    the_longest_list_is_whole_and_crowds_out_no_scan,
+    a_server_that_is_full_of_runs_lists_them_all,
     a_connection_with_no_room_is_told_so,
     no_crowd_of_waits_keeps_out_a_client_that_would_end_them,
     scripts_that_gave_up_waiting_do_not_lock_out_the_blank,
