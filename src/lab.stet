@@ -126,10 +126,12 @@ pub fn Lab.handle(edit self, take command: Command) -> Reply {
     run_log.blank never called
   }
 
-  @apply(command) catch refusal { :refused(refusal) }
+  @check(command) catch refusal { return :refused(refusal) }
+  if command is :blank(name, scan) { run_log.blank(name, scan) }
+  @apply_and_log(command)
 }
 
-spec fn Command.run_name(self) -> Name {
+fn Command.run_name(self) -> Name {
   match self {
     :open(name, _, _) | :sample(name, _, _) | :blank(name, _) => name
     :close(name) | :forget(name) => name
@@ -163,37 +165,59 @@ spec fn carries_out(command: Command, before: Lab, after: Lab) -> Bool {
   }
 }
 
-fn Lab.apply(edit self, take command: Command) -> Reply {
-  match take command {
-    :open(name, channels, gap) => {
-      if @runs.has(name) { fail Refusal.run_exists }
-      check_memory(memory_kept_for_blanks)
-      @runs[name] = Run(channels, gap)
-      :done
-    }
-    :sample(name, sample, scan) => {
-      edit run = @run_to_edit(name)
+// Fails with the first reason to refuse the command.
+fn Lab.check(self, command: Command) {
+  claim fails == (not @allows(command) or config.has_memory_for_growth returned false)
+
+  if command is :open(name, _, _) {
+    if @runs.has(name) { fail Refusal.run_exists }
+    return check_memory(memory_kept_for_blanks)
+  }
+
+  run = @runs.get(command.run_name()) else fail Refusal.no_such_run
+  match command {
+    :sample(_, sample, scan) => {
       if not run.samples.has(sample) {
         if run.samples.size >= max_samples { fail Refusal.run_full }
         check_memory(memory_kept_for_blanks)
       }
 
-      released = run.add_sample(sample, scan)
-      run_log.releases(name, run, released)
-      :done
+      run.check_sample(sample, scan)
     }
-    :blank(name, scan) => {
-      edit run = @run_to_edit(name)
+    :blank(_, scan) => {
       check_memory(0)
-      released = run.add_blank(scan)
-      run_log.blank(name, scan)
-      run_log.releases(name, run, released)
-      :released(released.size)
+      run.check_blank(scan)
     }
-    :close(name) => :released(close_run(name, edit @run_to_edit(name)))
+    :forget(_) => if not run.is_closed { fail Refusal.run_open }
+    :open(_, _, _) | :close(_) => {}
+  }
+}
+
+fn Lab.apply_and_log(edit self, take command: Command) -> Reply {
+  proved require @allows(command)
+
+  name = copy command.run_name()
+  can_release = command is not :open(_, _, _) | :forget(_)
+  has_count = command is :blank(_, _) | :close(_)
+  released = @apply(command) catch _ { never }
+  if can_release { run_log.releases(name, @runs[name], released) }
+  if has_count { :released(released.size) } else { :done }
+}
+
+// Returns the names of the samples that the command releases.
+fn Lab.apply(edit self, take command: Command) -> List<Name> {
+  match take command {
+    :open(name, channels, gap) => {
+      if @runs.has(name) { fail Refusal.run_exists }
+      @runs[name] = Run(channels, gap)
+      []
+    }
+    :sample(name, sample, scan) => @run_to_edit(name).add_sample(sample, scan)
+    :blank(name, scan) => @run_to_edit(name).add_blank(scan)
+    :close(name) => @run_to_edit(name).close()
     :forget(name) => {
       @forget(name)
-      :done
+      []
     }
   }
 }
@@ -230,14 +254,10 @@ pub fn Lab.close_all(edit self) {
     }
   }
 
-  for name, edit run in @runs { _ = close_run(name, edit run) }
-}
-
-// Returns the number of samples that it flagged.
-fn close_run(name: Name, edit run: Run) -> Size {
-  released = run.close()
-  run_log.releases(name, run, released)
-  released.size
+  for name, edit run in @runs {
+    released = run.close()
+    run_log.releases(name, run, released)
+  }
 }
 
 fn Lab.run_to_edit(edit self, name: Name) -> edit Run fails Refusal {

@@ -147,6 +147,24 @@ fn Run.check_can_take(self, scan: Scan) {
   if @blanks.last() is some(last) and scan.time < last.time { fail Refusal.too_early }
 }
 
+pub fn Run.check_sample(self, name: Name, scan: Scan) {
+  claim succeeds == (@can_take(scan) and not @samples.has(name))
+
+  // This comes first, so that an instrument that sends a sample again learns that it had arrived.
+  if @samples.has(name) { fail Refusal.sample_exists }
+  @check_can_take(scan)
+}
+
+pub fn Run.check_blank(self, blank: Scan) {
+  claim succeeds == @can_take_blank(blank)
+
+  @check_can_take(blank)
+  if @blanks.last() is some(last) {
+    if blank.time == last.time { fail Refusal.blank_exists }
+    if @gap is some(gap) and blank.time - last.time > gap { fail Refusal.too_late }
+  }
+}
+
 // Returns the names of the samples that this releases, which is this one if it has the same time as
 // the last blank, and otherwise none.
 pub fn Run.add_sample(edit self, name: Name, take scan: Scan) -> List<Name> {
@@ -155,9 +173,7 @@ pub fn Run.add_sample(edit self, name: Name, take scan: Scan) -> List<Name> {
   claim if succeeds { lists_releases(result, old self, self) }
   claim if fails { identical(self, old self) }
 
-  // This comes first, so that an instrument that sends a sample again learns that it had arrived.
-  if @samples.has(name) { fail Refusal.sample_exists }
-  @check_can_take(scan)
+  @check_sample(name, scan)
   status = status_at(scan.time, @blanks)
   @samples[name] = Sample { scan, status }
   if status is :held { [] } else { [name] }
@@ -170,12 +186,7 @@ pub fn Run.add_blank(edit self, take blank: Scan) -> List<Name> {
   claim if succeeds { lists_releases(result, old self, self) }
   claim if fails { identical(self, old self) }
 
-  @check_can_take(blank)
-  if @blanks.last() is some(last) {
-    if blank.time == last.time { fail Refusal.blank_exists }
-    if @gap is some(gap) and blank.time - last.time > gap { fail Refusal.too_late }
-  }
-
+  @check_blank(blank)
   @blanks.push(blank)
   release_held(edit @samples, time => status_at(time, @blanks))
 }
