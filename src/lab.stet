@@ -1,7 +1,9 @@
 // All of the server's runs, and what each command does to them. Nothing here waits.
 must only panic explicitly
 
+import bytes { Bytes }
 import server/config
+import ./folder { Folder }
 import ./listing
 import ./refusal { Refusal }
 import ./run {
@@ -27,6 +29,8 @@ pub type Command =
   | close(run: Name)
   | forget(run: Name)
 
+pub Command is Bytes
+
 // What RUNS and LIST ask for.
 pub type Listing = runs | samples(run: Name)
 
@@ -36,6 +40,7 @@ pub type Reply =
   | outcome(Outcome)
   | listed(line: Frozen<Text>)
   | refused(Refusal)
+  | in_doubt  // No reply would be truthful, since the disk may or may not have a change.
 
 pub type Lab { runs: Map<Name, Run> = Map() }
   // Whatever is done to the lab, a run keeps its scans and results until it's closed and forgotten.
@@ -87,7 +92,7 @@ pub fn Lab.list(self, wanted: Listing) -> Reply {
   }
 }
 
-pub fn Lab.handle(edit self, take command: Command) -> Reply {
+pub fn Lab.handle(edit self, take command: Command, edit folder: Folder?) -> Reply {
   // A command leaves the other runs alone, and one that's refused changes nothing.
   claim every other: Name {
     other == (old command).run_name() or identical(@runs.get(other), (old @runs).get(other))
@@ -127,8 +132,22 @@ pub fn Lab.handle(edit self, take command: Command) -> Reply {
   }
 
   @check(command) catch refusal { return :refused(refusal) }
+  if edit folder is some(open_folder) and not @is_already_done(command) {
+    open_folder.save(command) catch failure {
+      return if failure is :in_doubt { :in_doubt } else { :refused(:not_saved) }
+    }
+  }
+
   if command is :blank(name, scan) { run_log.blank(name, scan) }
   @apply_and_log(command)
+}
+
+// Applies a command that was saved. It was logged when it was taken, and there was memory for it.
+pub fn Lab.restore(edit self, take command: Command) { _ = @apply(command) }
+
+// Closing a closed run has nothing to save, so it succeeds even on a full disk.
+fn Lab.is_already_done(self, command: Command) -> Bool {
+  command is :close(name) and @runs.get(name) is some(run) and run.is_closed
 }
 
 fn Command.run_name(self) -> Name {
@@ -258,6 +277,15 @@ pub fn Lab.close_all(edit self) {
     released = run.close()
     run_log.releases(name, run, released)
   }
+}
+
+pub fn Lab.held_count(self) -> Int {
+  var count = 0
+  for _, run in @runs {
+    count += run.samples.count((_, sample) => sample.status is :held)
+  }
+
+  count
 }
 
 fn Lab.run_to_edit(edit self, name: Name) -> edit Run fails Refusal {

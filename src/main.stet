@@ -1,4 +1,4 @@
-// drift-server --listen HOST:PORT
+// drift-server --listen HOST:PORT [--data FOLDER]
 //
 // Holds a spectrometer's samples until blanks bracket them, and corrects them for the lamp's drift.
 // README.md describes the protocol.
@@ -12,6 +12,7 @@ import semaphore
 import tasks
 import server/listener
 import server/mailbox
+import ./folder { Folder }
 import ./lab { Lab }
 import ./owner
 import ./run_log
@@ -23,6 +24,7 @@ claim never uses run_log.releases except [Lab.handle, Lab.close_all]
 
 data Options is cli.Cli {
   listen: net.Address,  // where instruments and bench scripts connect
+  data: cli.File?,      // the folder that keeps the runs through a restart
 }
 
 fn serve_connections(address: net.Address) -> Bool {
@@ -47,10 +49,13 @@ fn ignore_hang_ups() {
 // The exit code is 2 for a bad option, and 1 for any other failure.
 fn main() {
   options = cli.read<Options>("drift-server")
+  var state = owner.State {}
+  if options.data is some(data) { state.folder = Folder.open(data.path(), edit state.lab) }
   with owner.Requests = mailbox.new(), talk.ListTurns = semaphore.Semaphore.new(1) {
-    has_listened = tasks.cancel_when(
+    has_listened = tasks.cancel_when_with(
+      edit state,
       () => serve_connections(options.listen),
-      () => owner.serve(talk.max_waiters()),
+      lent => owner.serve(talk.max_waiters(), edit lent.lab, edit lent.folder),
     )
     if not has_listened { tasks.quit(1) }
   }

@@ -2,13 +2,19 @@
 // race can be repeated.
 import random
 import tasks
-import server/scenarios { checkpoint, close, send_sigterm, wait, write_bytes }
+import server/scenarios {
+  checkpoint, close, kill, power_loss, send_sigterm, start, wait, write_bytes,
+}
 import ./model { Model, Reading, Step }
 
 with scenarios
 
 fn with_server(scenario: fn()) {
   scenarios.run(main, settings: ["--listen", "127.0.0.1:8090"], scenario)
+}
+
+fn with_saving_server(scenario: fn()) {
+  scenarios.run(main, settings: ["--listen", "127.0.0.1:8090", "--data", "lab/data"], scenario)
 }
 
 // Sends a line on the named connection, which stays open, and returns what arrives within a second.
@@ -564,6 +570,113 @@ test "the log has a wide scan's first 32 channels in full, and says if there are
 
     shown = "{longest} ".repeat(31) + longest + ending
     for field in ["drift", "raw", "correction"] { expect since.was_logged("{field}=\"{shown}\"") }
+  })
+}
+
+// ## Saving
+
+type Stop = sigterm | kill | power_loss
+
+fn restart(stop: Stop) {
+  match stop {
+    :sigterm => send_sigterm()
+    :kill => kill()
+    :power_loss => power_loss()
+  }
+
+  close("client")
+  start([])
+}
+
+fn scan_lines(since: scenarios.Checkpoint) -> List<Text> {
+  since.log_lines().filter(line => line.contains(" run="))
+}
+
+// Opens the run mon, which has one sample that's flagged, one that's corrected and one that's held.
+fn measure_monday() {
+  expect_replies([
+    ("RUNS", "RUNS"),
+    ("OPEN mon 2 5000", "OK"),
+    ("LIST mon", "LIST open -"),
+    ("SAMPLE mon early 500 7 8", "OK"),
+    ("BLANK mon 1000 2 10", "OK 1"),
+    ("SAMPLE mon b 1500 100 200", "OK"),
+    ("BLANK mon 2000 4 5", "OK 1"),
+    ("SAMPLE mon a 2500 80 0.30000000000000004", "OK"),
+  ])
+}
+
+test "after a restart, each request is answered as if the server had never stopped" {
+  stop = each(Stop.all)
+  with_saving_server(() => {
+    measure_monday()
+    since = checkpoint()
+    restart(stop)
+    expect_replies([
+      ("LIST mon", "LIST open 2000 early:unbracketed b:corrected a:held"),
+      ("RESULT mon b", "CORRECTED 1000 2000 97 192.5"),
+      ("RESULT mon early", "UNBRACKETED 7 8"),
+      ("OPEN mon 2", "ERR run_exists"),
+      ("SAMPLE mon a 2500 1 1", "ERR sample_exists"),
+      ("SAMPLE mon c 1999 1 1", "ERR too_early"),
+      ("SAMPLE mon c 2500 1", "ERR wrong_channels"),
+      ("BLANK mon 2000 4 5", "ERR blank_exists"),
+      ("BLANK mon 7001 6 6", "ERR too_late"),
+      ("LIST tue", "ERR no_such_run"),
+      ("LIST a/b", "ERR bad_name"),
+      ("LIST", "ERR bad_arguments"),
+      ("RUNS mon", "ERR bad_arguments"),
+    ])
+    expect scan_lines(since) == []
+  })
+}
+
+test "a stop ends each wait and leaves the sample held, and a blank after the restart releases it" {
+  with_saving_server(() => {
+    measure_monday()
+    expect send("script", "RESULT mon a") == ""
+    stopping = checkpoint()
+    send_sigterm()
+    expect receive("script") == "PENDING"
+    expect stopping.exit_codes() == [0]
+    expect stopping.log_lines().filter(line => line.contains("held"))
+      == ["info: samples still held count=1"]
+
+    close("client")
+    start([])
+    expect_replies([
+      ("BLANK mon 3000 6 7", "OK 1"),
+      ("RESULT mon a", "CORRECTED 2000 3000 75 -5.7"),
+    ])
+    expect scan_lines(stopping) == [
+      `info: blank run="mon" time=3000 drift="6 7"`,
+      `info: corrected run="mon" sample="a" time=2500 raw="80 0.3" before=2000 after=3000 correction="5 6"`,
+    ]
+  })
+}
+
+test "a closed run stays closed, and a forgotten one stays forgotten, whatever their names" {
+  stop = each(Stop.all)
+  with_saving_server(() => {
+    measure_monday()
+    expect_replies([
+      ("OPEN Mon 1", "OK"),
+      ("OPEN .. 1", "OK"),
+      ("SAMPLE .. x 5 9", "OK"),
+      ("CLOSE ..", "OK 1"),
+      ("SAMPLE Mon y 5 9", "OK"),
+      ("CLOSE Mon", "OK 1"),
+      ("FORGET Mon", "OK"),
+    ])
+    restart(stop)
+    expect_replies([
+      ("RUNS", "RUNS .. mon"),
+      ("LIST ..", "LIST closed - x:unbracketed"),
+      ("BLANK .. 9 1", "ERR run_closed"),
+      ("OPEN Mon 3", "OK"),
+    ])
+    restart(stop)
+    expect_replies([("RUNS", "RUNS .. Mon mon"), ("LIST Mon", "LIST open -")])
   })
 }
 

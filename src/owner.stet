@@ -3,7 +3,9 @@
 import tasks
 import server/listener
 import server/mailbox
+import ./folder { Folder }
 import ./lab { Command, Lab, Listing, Reply }
+import ./run_log
 import ./scan { Name }
 
 // SIGTERM doesn't wake this task, so it looks this often while anyone is waiting.
@@ -17,16 +19,18 @@ pub type Request =
 
 pub shared port Requests = mailbox.Mailbox<Request, Reply>
 
+pub data State { lab: Lab = Lab(), folder: Folder? = none }
+
 data Waiter { ticket: mailbox.Ticket, run: Name, sample: Name, deadline: MonotonicTime }
 
 pub fn ask(take request: Request) -> Reply { mailbox.call(Requests, request) }
 
 // Answers requests until it's canceled. At most `max_waiters` of them wait at once.
-pub fn serve(max_waiters: Size) {
-  claim Lab.new.calls.size <= 1  // Starting again with an empty lab would lose every run.
+pub fn serve(max_waiters: Size, edit lab: Lab, edit folder: Folder?) {
+  claim Lab.new never called  // Starting again with an empty lab would lose every run.
 
   // Each request is passed on as it was received.
-  claim before Lab.handle(_, command) {
+  claim before Lab.handle(_, command, _) {
     last mailbox.receive<Request, Reply> returned some((_, request))
       and request == :command(command)
   }
@@ -37,23 +41,23 @@ pub fn serve(max_waiters: Size) {
       and received == (ticket, :result(run, sample, wait))
   }
 
-  // It ends by flagging what's held, and takes no command after that.
-  claim Lab.close_all called
-  claim before Lab.handle(_, _) { not Lab.close_all called }
+  // Unless the runs are saved, it ends by flagging what's held, and takes no command after that.
+  claim if old folder is none { Lab.close_all called } else { Lab.close_all never called }
+  claim before Lab.handle(_, _, _) { not Lab.close_all called }
 
   // No command, such as one that forgets the run, comes between a release and its waiters.
-  claim before Lab.handle(_, _) {
-    after Lab.handle(_, _) returned _ { answer_waiters called }
+  claim before Lab.handle(_, _, _) {
+    after Lab.handle(_, _, _) returned _ { answer_waiters called }
   }
 
   claim before answer_waiters(waiting, _) { waiting.size <= max_waiters }
 
-  var lab = Lab.new(), waiters = List<Waiter>()
+  var waiters = List<Waiter>()
   while not tasks.is_canceled() {
     call = tasks.limit_waits(time_to_next_check(waiters), () => mailbox.receive(Requests))
     if take call is some((ticket, request)) {
       match take request {
-        :command(command) => Requests.reply(ticket, lab.handle(command))
+        :command(command) => Requests.reply(ticket, lab.handle(command, edit folder))
         :result(run, sample, wait) =>
           answer_or_keep(edit waiters, max_waiters, lab, ticket, run, sample, wait)
         :list(wanted) if not lab.has_room_to_list(wanted) =>
@@ -66,7 +70,9 @@ pub fn serve(max_waiters: Size) {
   }
 
   Requests.close()
-  lab.close_all()  // The runs end with the process, so the log has to account for what's held.
+
+  // Runs that aren't saved end with the process, so the log has to account for what's held.
+  if folder is none { lab.close_all() } else { run_log.still_held(lab.held_count()) }
 }
 
 fn answer_or_keep(

@@ -9,7 +9,9 @@ fn send(line: Str) -> Text {
 
 // Starts an owner with room for two waits. Its run r has s held at 50, and t corrected.
 fn with_owner(scenario: fn()) {
-  tasks.cancel_when(
+  var state = State {}
+  tasks.cancel_when_with(
+    edit state,
     () => {
       for line in ["OPEN r 1", "BLANK r 0 2", "SAMPLE r s 50 100", "SAMPLE r t 0 9"] {
         _ = send(line)
@@ -17,7 +19,7 @@ fn with_owner(scenario: fn()) {
 
       scenario()
     },
-    () => serve(2),
+    lent => serve(2, edit lent.lab, edit lent.folder),
   )
 }
 

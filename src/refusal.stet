@@ -21,4 +21,5 @@ pub table Refusal | explanation: Str {
   too_many_waits  | "the sample is still held, and no more requests can wait until some are answered"
   run_full        | "a run has at most 100000 samples"
   server_full     | "the server is short of memory until a closed run is forgotten"
+  not_saved       | "the change couldn't be saved to the disk, so it wasn't made"
 }

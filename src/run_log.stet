@@ -15,6 +15,8 @@ pub fn blank(run_name: Name, scan: Scan) {
   ])
 }
 
+pub fn still_held(count: Int) { logging.info("samples still held", [("count", "{count}")]) }
+
 pub fn releases(run_name: Name, run: Run, released: [Name]) {
   proved require every name in released {
     run.samples.get(name) is some(sample) and sample.status is not :held

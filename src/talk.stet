@@ -35,7 +35,7 @@ pub fn handle_connection(edit connection: listener.Connection) {
     if line.trim().is_empty() { continue }
 
     request = protocol.parse(line) catch refusal {
-      send_reply(edit connection, :refused(refusal))
+      connection.send(protocol.format(:refused(refusal)))
 
       // The client may be speaking another protocol, so its later lines mustn't run as commands.
       if refusal is :unknown_command { return }
@@ -44,14 +44,17 @@ pub fn handle_connection(edit connection: listener.Connection) {
 
     // The replies to the client's earlier lines mustn't be held back while this one waits.
     if request is :result(_, _, wait) and wait > 0s { connection.flush() }
-    match take request {
+    was_answered = match take request {
       :list(wanted) => send_list(edit connection, wanted)
       other => send_reply(edit connection, ask(other))
     }
+
+    // Returning still sends the replies to the earlier lines, which failing wouldn't.
+    if not was_answered { return }
   }
 }
 
-fn send_list(edit connection: listener.Connection, wanted: Listing) {
+fn send_list(edit connection: listener.Connection, wanted: Listing) -> Bool {
   reply = ask(:list(wanted))
   if reply is not :refused(:server_full) { return send_reply(edit connection, reply) }
 
@@ -71,10 +74,15 @@ fn ask(take request: Request) -> Reply {
   }
 }
 
-fn send_reply(edit connection: listener.Connection, reply: Reply) {
-  // A list isn't copied, since it can be larger than a connection's memory.
-  if reply is :listed(line) { return connection.send(line.value) }
-  connection.send(protocol.format(reply))
+// Returns false if there's no reply to send.
+fn send_reply(edit connection: listener.Connection, reply: Reply) -> Bool {
+  match reply {
+    :in_doubt => return false
+    :listed(line) => connection.send(line.value)  // A copy might not fit in a connection's memory.
+    else => connection.send(protocol.format(reply))
+  }
+
+  true
 }
 
 // The listener calls this whenever a connection ends, unless handle_connection returned normally.
