@@ -1,14 +1,16 @@
 // The folder that --data names. It has a journal of the commands that were taken, and a start
 // applies them again.
 import bytes
+import io
 import server/wal
 import ./lab { Command, Lab }
 
 const journal_name = "runs"
+const journal_files: List<Text> = ["{journal_name}.0", "{journal_name}.1"]
 
 pub unique type Folder { journal: wal.BlockingLog }
 
-pub type OpenFailure = in_use | damaged | unusable(cause: Text)
+pub type OpenFailure = in_use | damaged | unusable(cause: LogLine)
 
 pub OpenFailure is Shown {
   fn text(self) -> LogLine {
@@ -24,12 +26,20 @@ pub type SaveFailure = not_saved | in_doubt
 
 // Gives `lab` the runs that were saved, and keeps other servers out until the process ends.
 pub fn Folder.open(path: Path, edit lab: Lab) -> Folder {
+  missing = journal_files.filter(file => {
+    not (io.exists("{path}/{file}") catch e { fail OpenFailure.unusable("{e}") })
+  })
+
   journal = wal.open_blocking(path, journal_name, record => restore(edit lab, record)) catch e {
-    fail match e.cause {
-      :busy => OpenFailure.in_use
-      :damaged => OpenFailure.damaged
-      else => OpenFailure.unusable("{e}")
+    if e.cause is :busy { fail OpenFailure.in_use }
+    if e.cause is not :damaged { fail OpenFailure.unusable("{e}") }
+
+    // Opening has put an empty file in the place of any that was lost, which would hide the loss.
+    for file in missing {
+      (if io.stat("{path}/{file}")?.size == 0 { io.remove("{path}/{file}") }) catch _ {}
     }
+
+    fail OpenFailure.damaged
   }
 
   Folder { journal }

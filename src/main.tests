@@ -680,6 +680,54 @@ test "a closed run stays closed, and a forgotten one stays forgotten, whatever t
   })
 }
 
+// ## When the folder is wrong
+
+const journal_files: List<Text> = ["lab/data/runs.0", "lab/data/runs.1"]
+
+fn expect_no_start(data: Str, complaint: Str) {
+  ended = scenarios.run_command("--listen 127.0.0.1:8091 --data {data}")
+  expect ended.exit_code == 1 and ended.stdout == "" and ended.stderr.contains(complaint)
+}
+
+test "a second server can't use the folder, and the first goes on" {
+  with_saving_server(() => {
+    measure_monday()
+    expect_no_start("lab/data", "the folder is in use")
+    expect_replies([("SAMPLE mon d 3500 10 10", "OK")])
+    restart(:kill)
+    expect_replies([("RESULT mon d 0", "PENDING")])
+  })
+}
+
+test "a folder that can't be made stops the server" {
+  with_server(() => {
+    scenarios.write_file("notes", "a file")
+    expect_no_start(each("notes", "notes/data"), "the folder can't be used")
+  })
+}
+
+type Damage = overwritten | one_name_changed | file_removed
+
+test "damaged data stops the server, and is left as it was found" {
+  damage = each(Damage.all)
+  with_saving_server(() => {
+    measure_monday()
+    send_sigterm()
+    for file in journal_files {
+      saved = scenarios.read_file_bytes(file) else panic("the server made this file")
+      match damage {
+        :overwritten => scenarios.write_file(file, "x".repeat(saved.size))
+        :one_name_changed => scenarios.write_file(file, saved.replace("early", "eerly"))
+        :file_removed => if saved.contains("early") { scenarios.remove_file(file) }
+      }
+    }
+
+    found = journal_files.map(file => scenarios.read_file_bytes(file))
+    expect_no_start("lab/data", "damaged")
+    expect journal_files.map(file => scenarios.read_file_bytes(file)) == found
+  })
+}
+
 // ## Against a plain model
 
 const run_names: List<Text> = ["a", "b", "c"]
