@@ -34,6 +34,10 @@ None.
   has happened wholly or not at all. Starting logs no old blank or release.
 - A change that can't be saved gets `not_saved`, after every other reason to refuse it. If the server
   can't tell whether it was saved, the connection is closed with no reply.
+- Until the disk has settled such a change, no request whose reply depends on it is answered: any other
+  change to that run, a list that would show it, or a `RESULT` that would be refused. Each has its
+  connection closed. Released results and `PENDING` are still given, and other changes get `not_saved`.
+- Closing a closed run saves nothing, so it succeeds on a full disk. `FORGET` needs room, like any change.
 - A folder that can't be used, is in use or is damaged stops the server with 1 before it listens.
 - Whatever the server took, it can start again with the same memory. Forgotten runs don't make the
   folder or the time to start grow without end.

@@ -2,13 +2,23 @@
 // applies them again.
 import bytes
 import io
+import logging
 import server/wal
 import ./lab { Command, Lab }
 
 const journal_name = "runs"
 const journal_files: List<Text> = ["{journal_name}.0", "{journal_name}.1"]
 
-pub unique type Folder { journal: wal.BlockingLog }
+// A start after a crash may have to copy the journal before it can be added to. If there's no room
+// for that, it's tried again this often, as changes arrive.
+const copy_interval = 2s
+const max_skipped_repairs = 32  // The journal ignores this many calls after a failed copy.
+
+pub unique type Folder {
+  journal: wal.BlockingLog,
+  next_copy: MonotonicTime,
+  doubt: Command? = none,  // It wasn't applied, but couldn't be taken off the disk again.
+}
 
 pub type OpenFailure = in_use | damaged | unusable(cause: LogLine)
 
@@ -42,7 +52,7 @@ pub fn Folder.open(path: Path, edit lab: Lab) -> Folder {
     fail OpenFailure.damaged
   }
 
-  Folder { journal }
+  Folder { journal, next_copy: Clock.monotonic() }
 }
 
 fn restore(edit lab: Lab, record: [u8]) -> Bool {
@@ -53,7 +63,31 @@ fn restore(edit lab: Lab, record: [u8]) -> Bool {
 
 // Returns once the command is on the disk.
 pub fn Folder.save(edit self, command: Command) {
+  if not @repair() { fail SaveFailure.not_saved }
   @journal.append(bytes.encode(command)) catch e {
-    fail if e.had_no_effect() { SaveFailure.not_saved } else { SaveFailure.in_doubt }
+    logging.error("a change couldn't be saved", [("cause", "{e}")])
+    if e.had_no_effect() { fail SaveFailure.not_saved }
+    @doubt = command
+    fail SaveFailure.in_doubt
   }
+}
+
+// Returns the command that a restart might apply though the lab hasn't, if it still can't be
+// erased.
+pub fn Folder.unsettled_command(edit self) -> Command? {
+  if @doubt is not none { _ = @repair() }
+  @doubt
+}
+
+// Returns whether a restart would find just the commands that the lab has applied.
+fn Folder.repair(edit self) -> Bool {
+  if @journal.is_ok() or @journal.repair() {
+    @doubt = none
+    return true
+  }
+
+  if @doubt is not none or Clock.monotonic() < @next_copy { return false }
+  for _ in 0..max_skipped_repairs { _ = @journal.repair() }
+  @next_copy = Clock.monotonic() + copy_interval
+  @journal.is_ok()
 }

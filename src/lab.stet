@@ -150,7 +150,7 @@ fn Lab.is_already_done(self, command: Command) -> Bool {
   command is :close(name) and @runs.get(name) is some(run) and run.is_closed
 }
 
-fn Command.run_name(self) -> Name {
+pub fn Command.run_name(self) -> Name {
   match self {
     :open(name, _, _) | :sample(name, _, _) | :blank(name, _) => name
     :close(name) | :forget(name) => name

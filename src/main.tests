@@ -3,7 +3,7 @@
 import random
 import tasks
 import server/scenarios {
-  checkpoint, close, kill, power_loss, send_sigterm, start, wait, write_bytes,
+  checkpoint, close, kill, power_loss, send_sigterm, set_disk_fault, start, wait, write_bytes,
 }
 import ./model { Model, Reading, Step }
 
@@ -677,6 +677,103 @@ test "a closed run stays closed, and a forgotten one stays forgotten, whatever t
     ])
     restart(stop)
     expect_replies([("RUNS", "RUNS .. Mon mon"), ("LIST Mon", "LIST open -")])
+  })
+}
+
+// ## When the disk fails
+
+test "on a full disk, changes are refused and questions are answered, until there's room" {
+  with_saving_server(() => {
+    measure_monday()
+    expect_replies([
+      ("BLANK mon 3000 6 7", "OK 1"),
+      ("SAMPLE mon d 3500 10 10", "OK"),
+      ("OPEN done 1", "OK"),
+      ("CLOSE done", "OK 0"),
+    ])
+    expect send("script", "RESULT mon d 60000") == ""
+
+    since = checkpoint()
+    set_disk_fault(:full)
+    expect_replies([
+      ("BLANK mon 4000 0 0", "ERR not_saved"),
+      ("RESULT mon d 0", "PENDING"),
+      ("BLANK mon 10 0 0", "ERR too_early"),
+      ("SAMPLE mon e 3600 1 1", "ERR not_saved"),
+      ("SAMPLE mon d 3600 1 1", "ERR sample_exists"),
+      ("OPEN tue 1", "ERR not_saved"),
+      ("CLOSE mon", "ERR not_saved"),
+      ("FORGET mon", "ERR run_open"),
+      ("FORGET done", "ERR not_saved"),
+      ("CLOSE done", "OK 0"),
+      ("RUNS", "RUNS done mon"),
+      ("LIST mon", "LIST open 3000 early:unbracketed b:corrected a:corrected d:held"),
+    ])
+    expect receive("script") == "" and scan_lines(since) == []
+
+    set_disk_fault(:ok)
+    wait(3s)
+    expect_replies([("BLANK mon 4000 8 9", "OK 1")])
+    expect receive("script") == "CORRECTED 3000 4000 3 2"
+    restart(each(Stop.all))
+    expect_replies([("RESULT mon d", "CORRECTED 3000 4000 3 2"), ("RUNS", "RUNS done mon")])
+  })
+}
+
+test "a server that starts on a full disk answers, and takes changes soon after there's room" {
+  (stop, refusals) = (each(Stop.all), each(1, 8, 40))
+  with_saving_server(() => {
+    measure_monday()
+    set_disk_fault(:full)
+    restart(stop)
+    expect_replies([("LIST mon", "LIST open 2000 early:unbracketed b:corrected a:held")])
+    for _ in 0..refusals { expect_replies([("BLANK mon 3000 0 0", "ERR not_saved")]) }
+
+    set_disk_fault(:ok)
+    wait(3s)
+    expect_replies([("BLANK mon 3000 6 7", "OK 1")])
+    restart(:power_loss)
+    expect_replies([("RESULT mon a", "CORRECTED 2000 3000 75 -5.7")])
+  })
+}
+
+// Sends the lines on a new connection, and returns what arrives before the server closes it.
+fn send_until_closed(lines: Str) -> Text {
+  reply = scenarios.write_bytes_until("doubter", "{lines}\n", 1s, reply => reply.is_closed())
+  expect reply.is_closed()
+  close("doubter")
+  reply.bytes().utf8_lossy()
+}
+
+test "while a change may or may not be on the disk, nothing that depends on it is answered" {
+  (change, question, reply) = each(
+    ("BLANK mon 3000 6 7", "LIST mon", "LIST open 2000 early:unbracketed b:corrected a:held"),
+    ("CLOSE mon", "FORGET mon", "ERR run_open"),
+    ("SAMPLE mon c 2600 1 1", "RESULT mon c 0", "ERR no_such_sample"),
+    ("OPEN tue 1", "RUNS", "RUNS done mon other"),
+    ("FORGET done", "RUNS", "RUNS done mon other"),
+  )
+  with_saving_server(() => {
+    measure_monday()
+    expect_replies([("OPEN other 1", "OK"), ("OPEN done 1", "OK"), ("CLOSE done", "OK 0")])
+    expect send("script", "RESULT mon a 60000") == ""
+
+    since = checkpoint()
+    set_disk_fault(:error)
+    expect send_until_closed("LIST other\n{change}\nLIST other") == "LIST open -\n"
+    expect send_until_closed(change) == ""
+    expect send_until_closed(question) == ""
+    expect_replies([
+      ("RESULT mon b", "CORRECTED 1000 2000 97 192.5"),
+      ("LIST other", "LIST open -"),
+      ("CLOSE other", "ERR not_saved"),
+    ])
+    expect receive("script") == "" and scan_lines(since) == []
+
+    set_disk_fault(:ok)
+    expect_replies([(question, reply)])
+    restart(each(Stop.all))
+    expect_replies([(question, reply)])
   })
 }
 

@@ -56,7 +56,9 @@ pub fn serve(max_waiters: Size, edit lab: Lab, edit folder: Folder?) {
   while not tasks.is_canceled() {
     call = tasks.limit_waits(time_to_next_check(waiters), () => mailbox.receive(Requests))
     if take call is some((ticket, request)) {
+      is_unanswerable = is_in_doubt(request, lab, edit folder)
       match take request {
+        _ if is_unanswerable => Requests.reply(ticket, :in_doubt)
         :command(command) => Requests.reply(ticket, lab.handle(command, edit folder))
         :result(run, sample, wait) =>
           answer_or_keep(edit waiters, max_waiters, lab, ticket, run, sample, wait)
@@ -73,6 +75,23 @@ pub fn serve(max_waiters: Size, edit lab: Lab, edit folder: Folder?) {
 
   // Runs that aren't saved end with the process, so the log has to account for what's held.
   if folder is none { lab.close_all() } else { run_log.still_held(lab.held_count()) }
+}
+
+// Whether the reply depends on a command that may or may not be on the disk.
+fn is_in_doubt(request: Request, lab: Lab, edit folder: Folder?) -> Bool {
+  edit open_folder = folder else return false
+  unsettled = open_folder.unsettled_command() else return false
+  match request {
+    :command(command) => command.run_name() == unsettled.run_name()
+    :list(wanted) | :list_in_turn(wanted) => match wanted {
+      :runs => unsettled is :open(_, _, _) | :forget(_)
+      :samples(run) => run == unsettled.run_name()
+    }
+
+    // A released result stays true either way, and "pending" only says to ask again.
+    :result(run, sample, _) =>
+      run == unsettled.run_name() and lab.result(run, sample) is :refused(_)
+  }
 }
 
 fn answer_or_keep(
