@@ -9,6 +9,9 @@ import ./lab { Command, Lab }
 const journal_name = "runs"
 const journal_files: List<Text> = ["{journal_name}.0", "{journal_name}.1"]
 
+// The journal is rewritten once it has grown by this much, or has doubled if that's more.
+pub const usual_min_growth = 4 << 20
+
 // A start after a crash may have to copy the journal before it can be added to. If there's no room
 // for that, it's tried again this often, as changes arrive.
 const copy_interval = 2s
@@ -35,12 +38,12 @@ pub OpenFailure is Shown {
 pub type SaveFailure = not_saved | in_doubt
 
 // Gives `lab` the runs that were saved, and keeps other servers out until the process ends.
-pub fn Folder.open(path: Path, edit lab: Lab) -> Folder {
+pub fn Folder.open(path: Path, min_growth: Size, edit lab: Lab) -> Folder {
   missing = journal_files.filter(file => {
     not (io.exists("{path}/{file}") catch e { fail OpenFailure.unusable("{e}") })
   })
 
-  journal = wal.open_blocking(path, journal_name, record => restore(edit lab, record)) catch e {
+  var journal = wal.open_blocking(path, journal_name, record => restore(edit lab, record)) catch e {
     if e.cause is :busy { fail OpenFailure.in_use }
     if e.cause is not :damaged { fail OpenFailure.unusable("{e}") }
 
@@ -52,6 +55,7 @@ pub fn Folder.open(path: Path, edit lab: Lab) -> Folder {
     fail OpenFailure.damaged
   }
 
+  journal.set_checkpoint_size(min_growth)
   Folder { journal, next_copy: Clock.monotonic() }
 }
 
@@ -70,6 +74,13 @@ pub fn Folder.save(edit self, command: Command) {
     @doubt = command
     fail SaveFailure.in_doubt
   }
+}
+
+// Rewrites the journal without the forgotten runs, if it has grown enough. `lab` must have applied
+// every command that has been saved.
+pub fn Folder.compact_if_due(edit self, lab: Lab) {
+  if not @journal.is_ok() { return }
+  @journal.checkpoint_if_due(put => lab.each_command(command => put(bytes.encode(command))))
 }
 
 // Returns the command that a restart might apply though the lab hasn't, if it still can't be

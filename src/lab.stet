@@ -10,7 +10,7 @@ import ./run {
   Outcome, Run, adds_blank, adds_sample, closes, keeps_history, lists_releases, reports,
 }
 import ./run_log
-import ./scan { ChannelCount, Gap, Name, Scan }
+import ./scan { ChannelCount, Gap, Name, Scan, Time }
 
 // This bounds how long one blank or close can keep the other connections waiting.
 const max_samples = 100_000
@@ -144,6 +144,37 @@ pub fn Lab.handle(edit self, take command: Command, edit folder: Folder?) -> Rep
 
 // Applies a command that was saved. It was logged when it was taken, and there was memory for it.
 pub fn Lab.restore(edit self, take command: Command) { _ = @apply(command) }
+
+// Passes on commands that give an empty lab these runs, one at a time so as to need little memory.
+pub fn Lab.each_command(self, give: fn(Command)) {
+  for name, run in @runs {
+    give(:open(name, run.channels, run.gap))
+
+    // A blank goes as soon as it would make no later sample too early. It takes longer the more
+    // samples it follows, and this way it follows no more than it first did.
+    var given = 0
+    for at, earliest in earliest_times(run) {
+      while given < run.blanks.size and run.blanks[given].time <= earliest {
+        give(:blank(name, run.blanks[given]))
+        given += 1
+      }
+
+      give(:sample(name, run.samples.key_at(at), run.samples.value_at(at).scan))
+    }
+
+    for blank in run.blanks[given..] { give(:blank(name, blank)) }
+    if run.is_closed { give(:close(name)) }
+  }
+}
+
+// Returns, for each sample, the earliest time of it and those that arrived after it.
+fn earliest_times(run: Run) -> List<Time> {
+  claim result.size == run.samples.size
+
+  var times = List.filled_by(run.samples.size, at => run.samples.value_at(at).scan.time)
+  for at in reverse 1..times.size { times[at - 1] = min(times[at - 1], times[at]) }
+  times
+}
 
 // Closing a closed run has nothing to save, so it succeeds even on a full disk.
 fn Lab.is_already_done(self, command: Command) -> Bool {

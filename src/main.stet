@@ -12,7 +12,7 @@ import semaphore
 import tasks
 import server/listener
 import server/mailbox
-import ./folder { Folder }
+import ./folder { Folder, usual_min_growth }
 import ./lab { Lab }
 import ./owner
 import ./run_log
@@ -47,10 +47,16 @@ fn ignore_hang_ups() {
 }
 
 // The exit code is 2 for a bad option, and 1 for any other failure.
-fn main() {
+fn main() { run(usual_min_growth) }
+
+// Tests pass a small `min_growth`, so that the journal is rewritten often.
+fn run(min_growth: Size) {
   options = cli.read<Options>("drift-server")
   var state = owner.State {}
-  if options.data is some(data) { state.folder = Folder.open(data.path(), edit state.lab) }
+  if options.data is some(data) {
+    state.folder = Folder.open(data.path(), min_growth, edit state.lab)
+  }
+
   with owner.Requests = mailbox.new(), talk.ListTurns = semaphore.Semaphore.new(1) {
     has_listened = tasks.cancel_when_with(
       edit state,

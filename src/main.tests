@@ -17,6 +17,17 @@ fn with_saving_server(scenario: fn()) {
   scenarios.run(main, settings: ["--listen", "127.0.0.1:8090", "--data", "lab/data"], scenario)
 }
 
+// This one rewrites its journal whenever that has doubled, however small it is.
+fn with_compacting_server(scenario: fn()) {
+  settings = ["--listen", "127.0.0.1:8090", "--data", "lab/data"]
+  scenarios.run(compacting_main, settings: settings, scenario)
+}
+
+fn compacting_main() -> u8 {
+  run(1) catch _ { return 1 }
+  0
+}
+
 // Sends a line on the named connection, which stays open, and returns what arrives within a second.
 fn send(connection: Str, line: Str) -> Text {
   write_bytes(connection, "{line}\n", 1s).bytes().utf8_lossy().trim_end()
@@ -680,6 +691,24 @@ test "a closed run stays closed, and a forgotten one stays forgotten, whatever t
   })
 }
 
+test "however many runs come and go, and however often it restarts, the folder stays small" {
+  stop = each(Stop.all)
+  with_compacting_server(() => {
+    measure_monday()
+    for day in 0..30 {
+      run = "day-{day}-of-the-year"
+      expect replies_to(["OPEN {run} 1", "SAMPLE {run} s 5 9", "CLOSE {run}", "FORGET {run}"])
+        == ["OK", "OK", "OK 1", "OK"]
+      restart(stop)
+      if day >= 5 {
+        expect scenarios.count_files_containing("day-{day - 5}-of-the-year") == 0
+      }
+    }
+
+    expect_replies([("LIST mon", "LIST open 2000 early:unbracketed b:corrected a:held")])
+  })
+}
+
 // ## When the disk fails
 
 test "on a full disk, changes are refused and questions are answered, until there's room" {
@@ -849,24 +878,33 @@ fn random_step(edit rng: random.Rng, last_blank_time: Int) -> Step {
   }
 }
 
+// Lines to send, with the model's replies to them and its log.
+data Script { lines: List<Text>, replies: List<Text>, log: List<Text> }
+
+fn random_script(edit rng: random.Rng, edit lab: Model, steps: Size) -> Script {
+  var lines = List<Text>(), replies = List<Text>(), log = List<Text>()
+  for _ in 0..steps {
+    run = run_names[rng.below(run_names.size)]
+    step = random_step(edit rng, lab.last_blank_time(run) else 0)
+
+    // Each step is followed by asking for all the samples of some run, and for the lists.
+    asked = run_names[rng.below(run_names.size)]
+    questions = sample_names.map(sample => Step.result(sample)) + [:list, :runs]
+    for (name, next) in [(run, step)] + questions.map(question => (asked, question)) {
+      effect = lab.take_step(name, next)
+      lines.push(model.line(name, next))
+      replies.push(effect.reply)
+      log.append(effect.log)
+    }
+  }
+
+  Script { lines, replies, log }
+}
+
 test "the server's replies and log agree with the model, over several runs" (seed: u64) {
   with_server(() => {
     var rng = random.new(seed), lab = Model()
-    var lines = List<Text>(), replies = List<Text>(), log = List<Text>()
-    for _ in 0..120 {
-      run = run_names[rng.below(run_names.size)]
-      step = random_step(edit rng, lab.last_blank_time(run) else 0)
-
-      // Each step is followed by asking for all the samples of some run, and for the lists.
-      asked = run_names[rng.below(run_names.size)]
-      questions = sample_names.map(sample => Step.result(sample)) + [:list, :runs]
-      for (name, next) in [(run, step)] + questions.map(question => (asked, question)) {
-        effect = lab.take_step(name, next)
-        lines.push(model.line(name, next))
-        replies.push(effect.reply)
-        log.append(effect.log)
-      }
-    }
+    Script { lines, replies, log } = random_script(edit rng, edit lab, 120)
 
     // The model knows nothing of hang-ups, so these mustn't change any reply or line of the log.
     since = checkpoint()
@@ -885,5 +923,23 @@ test "the server's replies and log agree with the model, over several runs" (see
     send_sigterm()
     flagged = run_names.flat_map(run => lab.take_step(run, :close).log)
     expect stopping.log_lines().filter(line => line.contains(" run=")).sorted() == flagged.sorted()
+  })
+}
+
+test "the model knows nothing of restarts, and the replies and log still agree with it" (
+  seed: u64,
+) {
+  with_compacting_server(() => {
+    var rng = random.new(seed), lab = Model()
+    for _ in 0..6 {
+      Script { lines, replies, log } = random_script(edit rng, edit lab, 20)
+      since = checkpoint()
+      got = replies_to(lines)
+      expect got.size == replies.size
+      for i, line in lines { expect (line, got[i]) == (line, replies[i]) }
+
+      restart(Stop.all[rng.below(Stop.all.size)])
+      expect scan_lines(since) == log
+    }
   })
 }

@@ -69,6 +69,7 @@ pub fn serve(max_waiters: Size, edit lab: Lab, edit folder: Folder?) {
     }
 
     answer_waiters(edit waiters, lab)
+    if edit folder is some(open_folder) { open_folder.compact_if_due(lab) }
   }
 
   Requests.close()
