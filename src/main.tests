@@ -806,6 +806,78 @@ test "while a change may or may not be on the disk, nothing that depends on it i
   })
 }
 
+// Sends a line on a connection of its own. Returns "" if it gets no reply.
+fn send_once(connection: Str, line: Str) -> Text {
+  reply = send(connection, line)
+  close(connection)
+  if reply.starts_with("ERR ") { reply.words().list()[..2].join(" ") } else { reply }
+}
+
+test "whatever fails, a change is whole or absent, and what anyone was told stays true" {
+  (change, reply, question, after) = each(
+    ("OPEN q 1", "OK", "RUNS", "RUNS done q r"),
+    ("SAMPLE r t 0 9", "OK", "LIST r", "LIST open 0 s:held t:corrected"),
+    ("BLANK r 100 6", "OK 1", "LIST r", "LIST open 100 s:corrected"),
+    ("CLOSE r", "OK 1", "LIST r", "LIST closed 0 s:unbracketed"),
+    ("FORGET done", "OK", "RUNS", "RUNS r"),
+  )
+  with_compacting_server(() => {
+    expect send_once("setup", "OPEN done 1\nCLOSE done") == "OK\nOK 0"
+    hold_sample()
+    before = send_once("setup", question)
+
+    since = checkpoint()
+    (answer, seen) = simulate(() => (send_once("changer", change), send_once("asker", question)))
+    wait(3s)
+    expect send_once("checker", "OPEN later 1\nCLOSE later\nFORGET later") == "OK\nOK 0\nOK"
+    power_loss()
+    start([])
+
+    kept = send_once("checker", question)
+    expect seen == "" or seen == kept
+    if answer == "" {
+      expect kept == before or kept == after
+    } else {
+      expect (answer, kept) == (reply, after) or (answer, kept) == ("ERR not_saved", before)
+    }
+
+    logged = scan_lines(since)
+    expect Set.of(logged).size == logged.size and (logged.is_empty() or kept == after)
+  })
+}
+
+test "whatever fails, instruments that send their scans again lose none, and none is logged twice" {
+  with_compacting_server(() => {
+    hold_sample()
+    expect send("instrument", "OPEN q 1") == "OK"
+    since = checkpoint()
+    scripts = [["SAMPLE r t 25 9", "BLANK r 100 6"], ["SAMPLE q s 5 7", "CLOSE q"]]
+
+    // An instrument stops at its first line that isn't answered with OK.
+    taken = simulate(() => tasks.map_index(2, i => {
+      scripts[i].find_where(line => not send_once("client-{i}", line).starts_with("OK")) else 2
+    }))
+
+    wait(3s)
+    for i, script in scripts {
+      for line in script[taken[i]..] {
+        expect send_once("again", line) is "OK" | "OK 0" | "OK 1" | "OK 2" | "ERR sample_exists"
+          | "ERR blank_exists"
+      }
+    }
+
+    power_loss()
+    start([])
+    expect_replies([
+      ("RESULT r s", "CORRECTED 0 100 96"),
+      ("RESULT r t", "CORRECTED 0 100 6"),
+      ("LIST q", "LIST closed - s:unbracketed"),
+    ])
+    logged = scan_lines(since)
+    expect Set.of(logged).size == logged.size
+  })
+}
+
 // ## When the folder is wrong
 
 const journal_files: List<Text> = ["lab/data/runs.0", "lab/data/runs.1"]
