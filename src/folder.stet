@@ -60,7 +60,10 @@ pub fn Folder.open(path: Path, min_growth: Size, edit lab: Lab) -> Folder {
 }
 
 fn restore(edit lab: Lab, record: [u8]) -> Bool {
-  command = bytes.try_decode<Command>(record) else return false
+  var command = bytes.try_decode<Command>(record) else return false
+
+  // A list that's read back has room to spare, so the runs could need twice the memory they had.
+  if edit command is :sample(_, _, scan) | :blank(_, scan) { scan.intensities.shrink_to_fit() }
   lab.restore(command) catch _ { return false }
   true
 }

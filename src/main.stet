@@ -51,6 +51,7 @@ fn main() { run(usual_min_growth) }
 
 // Tests pass a small `min_growth`, so that the journal is rewritten often.
 fn run(min_growth: Size) {
+  _ = net.Reload.wait(-1)  // This catches SIGHUP while the runs load, which can take a while.
   options = cli.read<Options>("drift-server")
   var state = owner.State {}
   if options.data is some(data) {

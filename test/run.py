@@ -1,12 +1,9 @@
 #!/usr/bin/env python3
 # Checks the built server for what a simulation can't show: real sockets and terminals, the largest
-# sizes and a full memory. It starts in an empty folder, with the program in PROGRAM and a free port
-# in PORT.
+# sizes and a full memory.
 import fcntl
-import itertools
 import os
 import random
-import select
 import signal
 import socket
 import struct
@@ -17,50 +14,8 @@ from concurrent.futures import ThreadPoolExecutor
 from contextlib import ExitStack, contextmanager
 from fractions import Fraction
 
-PORT = int(os.environ["PORT"])
-MAX_CHANNELS, MAX_SAMPLES, MAX_TIME, MAX_MILLIONTHS = 8192, 100_000, 10**15, 10**18
-MAX_LINE = 256 << 10
-
-
-class Client:
-    def __init__(self):
-        self.socket = socket.create_connection(("127.0.0.1", PORT), timeout=60)
-        self.replies = self.socket.makefile()
-
-    def __enter__(self):
-        return self
-
-    def __exit__(self, *_):
-        self.close()
-
-    def close(self):
-        self.replies.close()
-        self.socket.close()
-
-    def send(self, *lines):
-        self.socket.sendall("".join(line + "\n" for line in lines).encode())
-
-    def receive(self):
-        return self.replies.readline().rstrip("\n")
-
-    def ask(self, line):
-        self.send(line)
-        return self.receive()
-
-    def expect(self, line, wanted):
-        reply = self.ask(line)
-        assert reply == wanted, f"{line[:60]}: {reply[:100]}"
-
-    # Returns the replies. The lines go in batches, so that neither side waits for the other to read.
-    def ask_all(self, lines):
-        lines, replies = iter(lines), []
-        while batch := list(itertools.islice(lines, 500)):
-            self.send(*batch)
-            replies += [self.receive() for _ in batch]
-        return replies
-
-    def has_reply(self):
-        return bool(select.select([self.socket], [], [], 0)[0])
+from harness import MAX_CHANNELS, MAX_LINE, MAX_MILLIONTHS, MAX_SAMPLES, MAX_TIME, PORT
+from harness import Client, count_logged, fill, run_checks
 
 
 @contextmanager
@@ -99,11 +54,6 @@ def server_in_terminal(log_to="file"):
             yield process, terminal
     finally:
         process.kill()
-
-
-def count_logged(text):
-    with open("log") as log:
-        return sum(text in line for line in log)
 
 
 def words(millionths):
@@ -224,16 +174,6 @@ def ask_on_many_connections(line, connections):
 
     with ThreadPoolExecutor(connections) as pool:
         return set(pool.map(ask, range(connections)))
-
-
-# Returns how many of the lines were taken before the server was full.
-def fill(client, line_for):
-    for taken in itertools.count(0, 100):
-        replies = client.ask_all(line_for(n) for n in range(taken, taken + 100))
-        for n, reply in enumerate(replies):
-            if not reply.startswith("OK"):
-                assert reply.startswith("ERR server_full "), reply
-                return taken + n
 
 
 def the_longest_list_is_whole_and_crowds_out_no_scan():
@@ -419,7 +359,7 @@ def no_hang_up_changes_anything_wherever_the_log_goes():
             assert count_logged("info: corrected ") == count_logged("warn: unbracketed ") == count
 
 
-for check in (
+run_checks(
     widest_scans_match_exact_fractions,
     readings_are_rounded_as_exact_fractions_are,
     one_blank_releases_a_full_run_to_many_waiting_clients,
@@ -433,7 +373,4 @@ for check in (
     a_second_server_cannot_take_the_port,
     no_hang_up_changes_anything_wherever_the_log_goes,
     closing_the_terminal_loses_no_sample,
-):
-    began = time.monotonic()
-    check()
-    print(f"{check.__name__}: {time.monotonic() - began:.1f} s")
+)

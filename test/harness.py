@@ -1,0 +1,74 @@
+# What the scripts share. Each starts in an empty folder, with the program in PROGRAM and a free
+# port in PORT.
+import itertools
+import os
+import select
+import socket
+import time
+
+PORT = int(os.environ["PORT"])
+MAX_CHANNELS, MAX_SAMPLES, MAX_TIME, MAX_MILLIONTHS = 8192, 100_000, 10**15, 10**18
+MAX_LINE = 256 << 10
+
+
+class Client:
+    def __init__(self):
+        self.socket = socket.create_connection(("127.0.0.1", PORT), timeout=60)
+        self.replies = self.socket.makefile()
+
+    def __enter__(self):
+        return self
+
+    def __exit__(self, *_):
+        self.close()
+
+    def close(self):
+        self.replies.close()
+        self.socket.close()
+
+    def send(self, *lines):
+        self.socket.sendall("".join(line + "\n" for line in lines).encode())
+
+    def receive(self):
+        return self.replies.readline().rstrip("\n")
+
+    def ask(self, line):
+        self.send(line)
+        return self.receive()
+
+    def expect(self, line, wanted):
+        reply = self.ask(line)
+        assert reply == wanted, f"{line[:60]}: {reply[:100]}"
+
+    # Returns the replies. The lines go in batches, so that neither side waits for the other to read.
+    def ask_all(self, lines):
+        lines, replies = iter(lines), []
+        while batch := list(itertools.islice(lines, 500)):
+            self.send(*batch)
+            replies += [self.receive() for _ in batch]
+        return replies
+
+    def has_reply(self):
+        return bool(select.select([self.socket], [], [], 0)[0])
+
+
+def count_logged(text):
+    with open("log") as log:
+        return sum(text in line for line in log)
+
+
+# Returns how many of the lines were taken before the server was full.
+def fill(client, line_for):
+    for taken in itertools.count(0, 100):
+        replies = client.ask_all(line_for(n) for n in range(taken, taken + 100))
+        for n, reply in enumerate(replies):
+            if not reply.startswith("OK"):
+                assert reply.startswith("ERR server_full "), reply
+                return taken + n
+
+
+def run_checks(*checks):
+    for check in checks:
+        began = time.monotonic()
+        check()
+        print(f"{check.__name__}: {time.monotonic() - began:.1f} s")

@@ -1,0 +1,177 @@
+#!/usr/bin/env python3
+# Checks --data on the built server for what a simulation can't show: real files and kills, the
+# largest sizes and a full memory.
+import itertools
+import os
+import random
+import resource
+import shutil
+import signal
+import subprocess
+import time
+from concurrent.futures import ThreadPoolExecutor
+from contextlib import contextmanager
+from pathlib import Path
+
+from harness import MAX_CHANNELS, MAX_SAMPLES, PORT, Client, count_logged, fill, run_checks
+
+DATA = Path("data")
+WIDEST = " -999999999999.999999" * MAX_CHANNELS
+
+
+def command(port=PORT):
+    return [os.environ["PROGRAM"], "--listen", f"127.0.0.1:{port}", "--data", DATA]
+
+
+# Yields the process and a client, and then kills the process.
+@contextmanager
+def server(memory="1G", is_new=False, log=None, while_loading=lambda process: None):
+    if is_new:
+        shutil.rmtree(DATA, ignore_errors=True)
+    environment = {**os.environ, "STET_MEMORY": memory}
+    with open("log", "w" if is_new else "a") as file:
+        process = subprocess.Popen(
+            command(), env=environment, stdout=subprocess.PIPE, stderr=log or file
+        )
+    try:
+        while_loading(process)
+        assert process.stdout.readline().startswith(b"listening on")
+        with Client() as client:
+            yield process, client
+    finally:
+        process.kill()
+        process.wait()
+
+
+def peak_memory(process):
+    status = Path(f"/proc/{process.pid}/status").read_text()
+    return int(status.split("VmHWM:")[1].split()[0]) << 10
+
+
+def hang_up_once_loading(process):
+    files = Path(f"/proc/{process.pid}/fd")
+    while not any(file.resolve().name == "runs.0" for file in files.iterdir()):
+        assert process.poll() is None
+        time.sleep(0.001)
+    process.send_signal(signal.SIGHUP)
+
+
+def a_full_run_comes_back_whole_through_a_hang_up():
+    names = [f"{n:064}" for n in range(MAX_SAMPLES)]
+    with server(is_new=True) as (_, client):
+        client.expect("OPEN r 1", "OK")
+        client.expect("BLANK r 0 0", "OK 0")
+        lines = (f"SAMPLE r {name} {n + 1} 7" for n, name in enumerate(names))
+        assert set(client.ask_all(lines)) == {"OK"}
+        client.expect("BLANK r 500 500", "OK 500")
+
+    with server(while_loading=hang_up_once_loading) as (process, client):
+        words = [f"{name}:{'corrected' if n < 500 else 'held'}" for n, name in enumerate(names)]
+        client.expect("LIST r", " ".join(["LIST open 500", *words]))
+        client.expect(f"RESULT r {names[9]}", "CORRECTED 0 500 -3")
+        assert client.ask("SAMPLE r extra 600 7").startswith("ERR run_full ")
+        process.send_signal(signal.SIGINT)
+        assert process.wait(30) == 0
+    assert count_logged("info: corrected ") == 500 and count_logged("unbracketed") == 0
+    assert count_logged(f"samples still held count={MAX_SAMPLES - 500}") == 1
+
+
+def a_full_server_starts_again_in_the_same_memory():
+    # A list that's read back could have room to spare, and most of all just past a power of two.
+    for channels in (MAX_CHANNELS, 4097, 129):
+        values = " -999999999999.999999" * channels
+        with server("64M", is_new=True) as (process, client):
+            client.expect(f"OPEN r {channels}", "OK")
+            fill(client, lambda n: f"SAMPLE r s{n} 0{values}")
+            fill(client, lambda n: f"BLANK r {n}{values}")
+            listed = client.ask("LIST r")
+
+        with server("64M") as (process, client):
+            client.expect("LIST r", listed)
+            client.expect("RESULT r s0", "CORRECTED 0 0" + " 0" * channels)
+            assert peak_memory(process) < 56 << 20, (channels, peak_memory(process))
+            client.expect("CLOSE r", "OK 0")
+            client.expect("FORGET r", "OK")
+            client.expect("OPEN r 1", "OK")
+
+
+def forgotten_runs_do_not_pile_up_between_restarts():
+    with server(is_new=True) as (_, client):
+        assert client.ask_all(["OPEN kept 1", "SAMPLE kept s 5 9"]) == ["OK", "OK"]
+    for _ in range(40):  # Each adds about 0.7 MB, which is too little for a rewrite by itself.
+        with server() as (_, client):
+            scans = [f"SAMPLE r s{n} 5{WIDEST}" for n in range(10)]
+            lines = [f"OPEN r {MAX_CHANNELS}", *scans, "CLOSE r", "FORGET r", "LIST kept"]
+            assert client.ask_all(lines) == ["OK"] * 11 + ["OK 10", "OK", "LIST open - s:held"]
+        assert sum(file.stat().st_size for file in DATA.iterdir()) < 7 << 20
+
+
+def no_kill_loses_a_scan_that_was_answered():
+    rng, numbers = random.Random(1), itertools.count()
+    answered, sent = set(), set()
+
+    def send_until_killed():
+        try:
+            with Client() as instrument:
+                while True:
+                    name = f"s{next(numbers)}"
+                    sent.add(name)
+                    reply = instrument.ask(f"SAMPLE r {name} 5" + " 123456.789" * 500)
+                    if not reply:
+                        return
+                    assert reply == "OK", reply
+                    answered.add(name)
+        except ConnectionError:
+            pass
+
+    with server(is_new=True) as (_, client):
+        client.expect("OPEN r 500", "OK")
+    for _ in range(20):
+        with server() as (process, client), ThreadPoolExecutor(4) as pool:
+            kept = {word.removesuffix(":held") for word in client.ask("LIST r").split()[3:]}
+            assert answered <= kept <= sent
+            answered |= kept
+            instruments = [pool.submit(send_until_killed) for _ in range(4)]
+            time.sleep(rng.uniform(0, 0.15))
+            process.kill()
+            for instrument in instruments:
+                instrument.result()
+
+
+def changes_are_taken_again_once_the_file_may_grow():
+    with server(is_new=True, log=subprocess.DEVNULL) as (process, client):
+        assert client.ask_all(["OPEN r 1", "BLANK r 0 2", "SAMPLE r s 5 9"]) == ["OK", "OK 0", "OK"]
+        limits = resource.prlimit(process.pid, resource.RLIMIT_FSIZE)
+        resource.prlimit(process.pid, resource.RLIMIT_FSIZE, (0, limits[1]))
+        assert client.ask("BLANK r 10 0").startswith("ERR not_saved ")
+        client.expect("LIST r", "LIST open 0 s:held")
+        resource.prlimit(process.pid, resource.RLIMIT_FSIZE, limits)
+        client.expect("BLANK r 10 4", "OK 1")
+    with server() as (_, client):
+        client.expect("RESULT r s", "CORRECTED 0 10 6")
+
+
+def a_folder_that_is_in_use_or_damaged_stops_the_server():
+    def expect_no_start(complaint):
+        ended = subprocess.run(command(PORT + 1), capture_output=True, text=True, timeout=60)
+        assert (ended.returncode, ended.stdout) == (1, "") and complaint in ended.stderr, ended
+
+    with server(is_new=True) as (_, client):
+        expect_no_start("in use")
+        client.expect("OPEN r 1", "OK")
+
+    damaged = {file: b"x" * file.stat().st_size for file in DATA.iterdir()}
+    for file, contents in damaged.items():
+        file.write_bytes(contents)
+    expect_no_start("damaged")
+    assert {file: file.read_bytes() for file in DATA.iterdir()} == damaged
+
+
+run_checks(
+    a_full_run_comes_back_whole_through_a_hang_up,
+    a_full_server_starts_again_in_the_same_memory,
+    forgotten_runs_do_not_pile_up_between_restarts,
+    no_kill_loses_a_scan_that_was_answered,
+    changes_are_taken_again_once_the_file_may_grow,
+    a_folder_that_is_in_use_or_damaged_stops_the_server,
+)
