@@ -70,6 +70,10 @@ fn restore(edit lab: Lab, record: [u8]) -> Bool {
 
 // Returns once the command is on the disk.
 pub fn Folder.save(edit self, command: Command) {
+  // It succeeds exactly when the journal has synced a record that reads back as this command.
+  claim succeeds == wal.BlockingLog.append returned _
+  claim before wal.BlockingLog.append(_, record) { bytes.try_decode<Command>(record) == command }
+
   if not @repair() { fail SaveFailure.not_saved }
   @journal.append(bytes.encode(command)) catch e {
     logging.error("a change couldn't be saved", [("cause", "{e}")])

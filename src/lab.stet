@@ -42,6 +42,8 @@ pub type Reply =
   | refused(Refusal)
   | in_doubt  // No reply would be truthful, since the disk may or may not have a change.
 
+spec fn Reply.is_taken(self) -> Bool { self is not :refused(_) | :in_doubt }
+
 pub type Lab { runs: Map<Name, Run> = Map() }
   // Whatever is done to the lab, a run keeps its scans and results until it's closed and forgotten.
   // `run_to_edit` only lends a run to another method, which then has to prove this.
@@ -83,6 +85,13 @@ pub fn Lab.has_room_to_list(self, wanted: Listing) -> Bool {
 }
 
 pub fn Lab.list(self, wanted: Listing) -> Reply {
+  claim if wanted is :samples(name) {
+    match @runs.get(name) {
+      none => result is :refused(:no_such_run)
+      some(run) => result is :listed(line) and listing.lists_samples(line.value, run)
+    }
+  }
+
   match wanted {
     :runs => :listed(Frozen.of(listing.runs_line(@runs)))
     :samples(name) => {
@@ -98,19 +107,39 @@ pub fn Lab.handle(edit self, take command: Command, edit folder: Folder?) -> Rep
     other == (old command).run_name() or identical(@runs.get(other), (old @runs).get(other))
   }
 
-  claim if result is :refused(_) { identical(self, old self) }
+  claim result.is_taken() or identical(self, old self)
 
-  // It's carried out exactly when it's valid and there's memory for it.
-  claim (result is :refused(_))
+  // It's carried out exactly when it's valid, there's memory for it and saving it doesn't fail.
+  // A failure to save is the last reason to refuse it.
+  claim (result is :refused(refusal) and refusal is not :not_saved)
     == (not (old self).allows(old command) or config.has_memory_for_growth returned false)
-  claim result is :refused(_) or carries_out(old command, old self, self)
+  claim (result is :refused(:not_saved) | :in_doubt)
+    == (Folder.save called and not Folder.save returned _)
+  claim if result.is_taken() { carries_out(old command, old self, self) }
+
+  // With a folder, a change is saved before it's made or logged. Nothing else is saved.
+  claim if old folder is not none and result.is_taken() {
+    Folder.save(_, old command) returned _
+      or (old command is :close(name) and (old @runs).get(name) is some(run) and run.is_closed)
+  }
+
+  claim before Folder.save(_, saved) {
+    saved == old command
+      and (old self).allows(saved)
+      and not config.has_memory_for_growth returned false
+      and Folder.save never called
+      and run_log.blank never called
+      and run_log.releases never called
+  }
+
+  claim (folder is none) == (old folder is none)
 
   // Closing and forgetting don't depend on memory, so a full server can always be emptied.
   claim if old command is :close(_) | :forget(_) { config.has_memory_for_growth never called }
 
   // The log is given just the samples that this releases, and a reply's count is how many they are.
   claim run_log.releases.calls.size
-    == if result is :refused(_) or old command is :open(_, _, _) | :forget(_) { 0 } else { 1 }
+    == if not result.is_taken() or old command is :open(_, _, _) | :forget(_) { 0 } else { 1 }
   claim every run_log.releases(name, run, released) returned _ {
     name == (old command).run_name()
       and ((old @runs).get(name) is some(was) and lists_releases(released, was, run))
@@ -122,10 +151,10 @@ pub fn Lab.handle(edit self, take command: Command, edit folder: Folder?) -> Rep
       }
   }
 
-  claim if old command is :open(_, _, _) | :forget(_) { result is :done | :refused(_) }
+  claim if old command is :open(_, _, _) | :forget(_) { result is :done or not result.is_taken() }
 
   // The log is given each blank that's taken, and no other.
-  claim if old command is :blank(name, scan) and result is not :refused(_) {
+  claim if old command is :blank(name, scan) and result.is_taken() {
     run_log.blank(name, scan) called and run_log.blank.calls.size == 1
   } else {
     run_log.blank never called
@@ -143,7 +172,16 @@ pub fn Lab.handle(edit self, take command: Command, edit folder: Folder?) -> Rep
 }
 
 // Applies a command that was saved. It was logged when it was taken, and there was memory for it.
-pub fn Lab.restore(edit self, take command: Command) { _ = @apply(command) }
+pub fn Lab.restore(edit self, take command: Command) {
+  // It does just what it did then, and however short memory is now.
+  claim if (old self).allows(old command) { succeeds }
+  claim if succeeds { carries_out(old command, old self, self) }
+  claim every other: Name {
+    other == (old command).run_name() or identical(@runs.get(other), (old @runs).get(other))
+  }
+
+  _ = @apply(command)
+}
 
 // Passes on commands that give an empty lab these runs, one at a time so as to need little memory.
 pub fn Lab.each_command(self, give: fn(Command)) {
@@ -313,7 +351,8 @@ pub fn Lab.close_all(edit self) {
 pub fn Lab.held_count(self) -> Int {
   var count = 0
   for _, run in @runs {
-    count += run.samples.count((_, sample) => sample.status is :held)
+    held = run.samples.count((_, sample) => sample.status is :held)
+    count = count.checked_add(held) else panic("the samples all fit in memory")
   }
 
   count

@@ -14,13 +14,42 @@ pub fn runs_line(runs: Map<Name, Run>) -> Text {
   line
 }
 
+// Whether `line` has the run's state, the time of its last blank, and then each sample once.
+pub spec fn lists_samples(line: Str, run: Run) -> Bool {
+  line.bytes == heading(run) + entries(run, run.samples.size) + "\n".bytes
+}
+
+spec fn heading(run: Run) -> [u8] {
+  (if run.is_closed { "LIST closed ".bytes } else { "LIST open ".bytes })
+    + if run.blanks.last() is some(blank) { "{blank.time}".bytes } else { "-".bytes }
+}
+
+// The entries of the first `count` samples to arrive.
+spec fn entries(run: Run, count: Int) -> [u8] {
+  if not (0 < count <= run.samples.size) { return [] }
+  ending = match run.samples.value_at(count - 1).status {
+    :held => ":held"
+    :corrected(_, _) => ":corrected"
+    :unbracketed => ":unbracketed"
+  }
+
+  entries(run, count - 1) + " ".bytes + run.samples.key_at(count - 1).bytes + ending.bytes
+}
+
 pub fn samples_line(run: Run) -> Text {
+  claim lists_samples(result, run)
+
   state = if run.is_closed { "closed" } else { "open" }
   last_blank = if run.blanks.last() is some(blank) { "{blank.time}" } else { "-" }
 
   var line = "LIST {state} {last_blank}"
   line.reserve(samples_size(run))
-  for name, sample in run.samples { line.add(" {name}:{word(sample.status)}") }
+  for at in 0..run.samples.size {
+    invariant line.bytes == heading(run) + entries(run, at)
+
+    line.add(" {run.samples.key_at(at)}:{word(run.samples.value_at(at).status)}")
+  }
+
   line.add("\n")
   line
 }
@@ -32,12 +61,15 @@ table word(status: Status) -> Str {
 }
 
 // These two return the most bytes that can follow a line's first words.
-pub fn runs_size(runs: Map<Name, Run>) -> Int { size_of_names(runs, " ".size) }
+pub fn runs_size(runs: Map<Name, Run>) -> Size { size_of_names(runs, " ".size) }
 
-pub fn samples_size(run: Run) -> Int { size_of_names(run.samples, " :unbracketed".size) }
+pub fn samples_size(run: Run) -> Size { size_of_names(run.samples, " :unbracketed".size) }
 
-fn size_of_names<T>(named: Map<Name, T>, bytes_beside_each: Int) -> Int {
-  var size = "\n".size
-  for name, _ in named { size += name.size + bytes_beside_each }
+fn size_of_names<T>(named: Map<Name, T>, bytes_beside_each: Size) -> Size {
+  var size: Size = "\n".size
+  for name, _ in named {
+    size = Size.of(size + name.size + bytes_beside_each) else panic("the names all fit in memory")
+  }
+
   size
 }

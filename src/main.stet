@@ -22,6 +22,9 @@ import ./talk
 claim never uses run_log.blank except [Lab.handle]
 claim never uses run_log.releases except [Lab.handle, Lab.close_all]
 
+// Only a start may change the runs without saving or logging the change.
+claim never uses Lab.restore except [Folder.open]
+
 data Options is cli.Cli {
   listen: net.Address,  // where instruments and bench scripts connect
   data: cli.File?,      // the folder that keeps the runs through a restart

@@ -35,6 +35,11 @@ pub fn serve(max_waiters: Size, edit lab: Lab, edit folder: Folder?) {
       and request == :command(command)
   }
 
+  claim before Lab.list(_, wanted) {
+    last mailbox.receive<Request, Reply> returned some((_, request))
+      and (request == :list(wanted) or request == :list_in_turn(wanted))
+  }
+
   claim before answer_or_keep(_, limit, _, ticket, run, sample, wait) {
     limit == max_waiters
       and last mailbox.receive<Request, Reply> returned some(received)
@@ -54,6 +59,8 @@ pub fn serve(max_waiters: Size, edit lab: Lab, edit folder: Folder?) {
 
   var waiters = List<Waiter>()
   while not tasks.is_canceled() {
+    invariant (folder is none) == (old folder is none)
+
     call = tasks.limit_waits(time_to_next_check(waiters), () => mailbox.receive(Requests))
     if take call is some((ticket, request)) {
       is_unanswerable = is_in_doubt(request, lab, edit folder)
