@@ -1,7 +1,12 @@
 # Notes
 
 ## Open questions about the spec
-None.
+- Should a server that restarts after a crash, on a disk that's still full, answer results and lists?
+  It does, as the ticket asks for a full disk. But it can't make its fresh copy of the data until
+  there's room. If the disk had also failed to sync the very last change, and the server was killed
+  before it could erase that change, a power failure before there's room could undo what was shown
+  of it, against rule 11. The server can't tell that case from a harmless one, so ruling it out
+  would mean not answering about that run until there's room.
 
 ## Rules that must always hold
 1. My sample is corrected only by the nearest blank before it and the nearest blank after it.
@@ -29,18 +34,12 @@ None.
 - A second blank at the same time is refused.
 - A sample from before the run's first blank is flagged when that blank arrives.
 - A scan is a blank or a sample from the moment it's announced, and can't be marked afterward.
-- Without `--data`, runs are kept only in memory, and no file is written.
-- With `--data`, a change is on the disk before it's answered, shown or logged. One that got no answer
-  has happened wholly or not at all. Starting logs no old blank or release.
-- A change that can't be saved gets `not_saved`, after every other reason to refuse it. If the server
-  can't tell whether it was saved, the connection is closed with no reply.
-- Until the disk has settled such a change, no request whose reply depends on it is answered: any other
-  change to that run, a list that would show it, or a `RESULT` that would be refused. Each has its
-  connection closed. Released results and `PENDING` are still given, and other changes get `not_saved`.
-- Closing a closed run saves nothing, so it succeeds on a full disk. `FORGET` needs room, like any change.
-- A folder that can't be used, is in use or is damaged stops the server with 1 before it listens.
-- Whatever the server took, it can start again with the same memory. Forgotten runs don't make the
-  folder or the time to start grow without end.
+- Without `--data`, no file is written.
+- `not_saved` comes after every other reason to refuse a change, and ends no wait.
+- While a change is in doubt, changes to other runs get `not_saved`. Released results are still
+  given, and so is `PENDING`, even if a restart then finds that the change had released the sample.
+- Closing a closed run saves nothing, so it succeeds on a full disk. `FORGET` needs room, like any
+  other change.
 - The log may drop lines for a slow reader, even at a shutdown, so long as it says how many.
 - Waits may take three quarters of the connections. One counts until it ends, even if its client has
   gone.
@@ -62,8 +61,6 @@ None.
   if its client leaves replies unread until the server has been unable to send for a minute.
 - The log has a line for each blank, correction and flag, with the first 32 channels and then `...`
   if there are more.
-- SIGTERM ends each wait with `PENDING`, and then logs the samples still held as unbracketed. With
-  `--data` it leaves them held, and logs only how many they are.
 - When memory is short, `OPEN` and `SAMPLE` get `server_full`, and a little later so does `BLANK`.
   Results, lists, closing and forgetting still work, though a connection may be reset if many send
   wide scans at once. No run is ever forgotten automatically.

@@ -4,13 +4,17 @@ A TCP server that holds each spectrometer sample until a later blank brackets it
 straight line between the nearest blank on each side, and subtracts the drift at the sample's time.
 
     stet build
-    tmp/main --listen 127.0.0.1:7000
+    tmp/main --listen 127.0.0.1:7000 --data runs
 
-Runs are kept in memory, and end with the process. There's no sign-in, so listen only where every
-client is trusted. The log goes to standard error. Send that to a file, because a pipe loses lines if
-its reader falls 1 MB behind, which one blank that releases 2,000 samples can cause.
+With `--data`, the runs are kept in that folder, and outlast a stop, a kill or a power failure.
+Without it they're kept only in memory, and end with the process.
 
-SIGTERM or SIGINT stops the server, which first logs the samples that it still holds as unbracketed.
+There's no sign-in, so listen only where every client is trusted. The log goes to standard error.
+Send that to a file, because a pipe loses lines if its reader falls 1 MB behind, which one blank that
+releases 2,000 samples can cause.
+
+SIGTERM or SIGINT stops the server, and ends each wait with `PENDING`. With `--data`, held samples
+stay held, and the log says how many they are. Without it, they're logged as unbracketed.
 A hang-up (SIGHUP) changes nothing, so runs, connections and waits all go on when its terminal is
 closed. If the log was going to that terminal, its later lines are lost.
 
@@ -37,6 +41,10 @@ A request is one line of words, and gets one line back. Here `>` is sent and `<`
     < OK 1
     > RESULT monday ore-2
     < UNBRACKETED 80 90
+    > RUNS
+    < RUNS monday
+    > LIST monday
+    < LIST closed 2000 ore-1:corrected ore-2:unbracketed
 
 | Request | What it does | Reply |
 |-|-|-|
@@ -46,6 +54,8 @@ A request is one line of words, and gets one line back. Here `>` is sent and `<`
 | `RESULT run sample [wait]` | Waits up to `wait` milliseconds for the sample's release: 30 seconds by default, and at most an hour | One of the three below |
 | `CLOSE run` | Flags the samples that are still held, and refuses any more scans | `OK` and how many it flagged |
 | `FORGET run` | Discards a closed run and its results, which frees its memory and its name | `OK` |
+| `RUNS` | Lists the runs, open or closed | `RUNS` and their names, in ASCII order |
+| `LIST run` | Lists a run's samples | `LIST`, `open` or `closed`, the last blank's time or `-`, and each sample in order of arrival, as `name:held`, `name:corrected` or `name:unbracketed` |
 
 - `CORRECTED before after intensity…` has the times of the two blanks, and the corrected intensities.
 - `UNBRACKETED intensity…` has the raw intensities of a sample that lacks a blank on one side.
@@ -73,9 +83,47 @@ An intensity may have an exponent and any number of decimal places, as in `1.234
 rounded value is the reading from then on, and has to be from -10^12 to 10^12. **Anything up to half
 a millionth reads as 0,** so scale very small units before you send them.
 
+## The data folder
+The folder is made if need be. Each change is synced to it before it's answered, shown or logged, so
+the disk sets the pace, and other requests wait meanwhile. A change that got no answer has happened
+wholly or not at all, so send it again. `run_exists`, `sample_exists` or `blank_exists` then means
+that it had arrived. A crash may lose log lines, but none is repeated.
+
+**Starting.** The server loads every run before it listens, in the memory that it had before. That
+takes about a second for each GB, and longer for a run with very many samples and blanks: 2 seconds
+for 100,000 samples among 10,000 blanks, and 15 among 100,000. If the folder can't be used, another
+server is using it, or its data is damaged, the server says which and exits with 1. It leaves damaged
+data as it was.
+
+**Space.** The data is rewritten without the forgotten runs each time it has grown by 4 MiB, or has
+doubled if that's more. So `FORGET` doesn't free disk space at once. A rewrite needs room for a copy
+of the runs that are kept, and holds up requests for about a second for each GB.
+
+**A failing disk.** A change that can't be saved gets `ERR not_saved`, and changes nothing. While the
+disk is full, results and lists are still answered. Once there's room, changes are taken again within
+2 seconds. If the server can't tell whether a change was saved, it closes the connection with no reply.
+Until the disk works again, it does the same for any other change to that run, a list that would show
+the change, and a `RESULT` for a sample of that run that it doesn't have.
+
+**Damage that looks like a crash.** Each change has a checksum, and a last write that a crash cut
+short is dropped, with a line in the log and a copy in `runs.torn`. These can't be told from that, so
+the server starts without the changes that they took, even ones that it had answered:
+- A file that has lost its end, or is overwritten from some point to its end, as by a copy that didn't
+  finish. That can take every change since the last rewrite. If it ends just between two changes, not
+  even the log shows it.
+- Damage to the last change alone, if the server was killed or lost power as it saved that change.
+- A folder whose files have all been emptied or removed, which looks new, or one that has been put
+  back to an older copy.
+
+**Backing up.** Stop the server, copy the whole folder, and start it again. No held sample is
+affected. A copy that's made while it runs may be incomplete or damaged, unless it's from a snapshot
+of the file system. To restore one, stop the server and replace the whole folder. Check that a copy
+finished before you rely on it, and use `RUNS` and `LIST` to see what it has.
+
 ## What's proved
 Apart from rounding, the proofs start at a request that has been parsed, and end at a reply or a log
-line that has yet to be written out as text. They don't say that a log line reaches its reader.
+line that has yet to be written out as text, except for `LIST`'s. They don't say that a log line
+reaches its reader.
 
 **For an intensity** that Stet's decimal library can't read exactly, and splits into a sign, digits
 and an exponent: it's rounded to the nearest millionth, and a tie to the even one, unless it's far
@@ -91,18 +139,29 @@ out of range. One that the library does read exactly is left as it is.
   keeps its raw intensities. Any other is pending, and a closed run has none pending.
 - Each sample is released at most once, and has been by the time the run is closed.
 
-**For each command,** whatever runs the server has:
+**For each command,** whatever runs the server has, unless an earlier change to its run is in doubt:
 - It does what it asks to the run that it names, and nothing more: a sample adds no blank, a blank adds
   no sample, and neither closes the run. It leaves every other run alone.
 - A refused command changes nothing.
-- A valid command is only refused if the memory check fails, which `CLOSE` and `FORGET` never make, and
-  an invalid one always is. `OPEN` needs a free name, `CLOSE` a run, and `FORGET` a closed run. A scan
-  needs an open run and the right number of channels, can't be earlier than the last blank, and can't
-  repeat a sample's name or a blank's time. A blank can't be more than the run's gap after the last
-  one. A run takes 100,000 samples and no more.
+- A valid command is only refused if it can't be saved or the memory check fails, which `CLOSE` and
+  `FORGET` never make. An invalid one is always refused, and never as `not_saved`.
+- `OPEN` needs a free name, `CLOSE` a run, and `FORGET` a closed run. A scan needs an open run and the
+  right number of channels, can't be earlier than the last blank, and can't repeat a sample's name or
+  a blank's time. A blank can't be more than the run's gap after the last one. A run takes 100,000
+  samples and no more.
 - No scan is lost or altered and no released result changes, until the run is forgotten. It can't be
   forgotten while it holds a sample that hasn't been released.
 - The number that `BLANK` or `CLOSE` answers with is how many samples it released.
+
+**For saving,** with `--data`:
+- A change is only answered with `OK`, or given to the log, once Stet's journal has reported that it
+  synced a record which reads back as that command. One that isn't saved leaves the runs as they were.
+- No command that's invalid or short of memory is saved, and none is saved twice for one request.
+- When a start applies a valid command again, it succeeds and does just what the command asks, as it
+  did the first time. Starting logs no blank or release.
+
+**`LIST`'s line** has the run's state, its last blank's time, and each of its samples once, with the
+status that `RESULT` goes by.
 
 **For waits,** each time the server looks at the requests that are waiting:
 - None is dropped, and any answer is the result of the sample that was asked for.
@@ -115,11 +174,12 @@ out of range. One that the library does read exactly is left as it is.
 - Each blank that's taken is handed to the log's code once. Each release gets one line, which is a
   warning if the sample was flagged. A corrected sample's line is given the correction that its result
   has, for the channels that are logged.
-- When the task that owns the runs is told to stop, it closes every run, flags each sample that's
-  still held and gives it a log line, and takes no more commands.
+- Without `--data`, when the task that owns the runs is told to stop, it closes every run, flags each
+  sample that's still held and gives it a log line, and takes no more commands. With `--data`, it
+  skips that closing.
 
 The arithmetic of a correction can't panic, and the rest of the server's own code has no index or sum
-that can. Running out of memory isn't covered.
+that can. Two counts panic if they're more than memory could hold. Running out of memory isn't covered.
 
 ## What's only tested
 - Reading requests and writing replies, getting each reply to its connection, and which code a refused
@@ -131,6 +191,13 @@ that can. Running out of memory isn't covered.
 - That SIGTERM and SIGINT tell the owner task to stop, and clients that race with a shutdown or with
   each other.
 - That a hang-up changes nothing, whether the log goes to a file, a pipe or the closed terminal.
+- That a start gets every saved change back, in order, and that a rewrite of the folder keeps every
+  run as it was. They're tried with kills, power failures and a failing disk at each step.
+- Telling `not_saved` from a change in doubt, what's answered while one is in doubt, and recovering
+  from a full disk.
+- Finding a folder damaged or in use, the folder's size, the memory that a start needs, and the count
+  of held samples at a stop.
+- `RUNS`, that `LIST`'s order is the order of arrival, and that a long list is sent whole.
 - When memory counts as short, and the limits on lines, connections and silence.
 
 A run, and the whole server's replies and log, are also compared with plain models, and the built
@@ -139,4 +206,5 @@ server with exact fractions at the largest sizes.
 ## What's checked at run time
 Each name, time, intensity, number of channels, gap and wait is checked against its limits as it's
 read.
-Free memory is checked before each `OPEN`, new sample and blank.
+Free memory is checked before each `OPEN`, new sample, blank and long list.
+Each saved change is checked against its checksum, those limits and its run's rules as it's loaded.
