@@ -111,7 +111,7 @@ the server starts without the changes that they took, even ones that it had answ
 - A file that has lost its end, or is overwritten from some point to its end, as by a copy that didn't
   finish. That can take every change since the last rewrite. If it ends just between two changes, not
   even the log shows it.
-- Damage to the last change alone, if the server was killed or lost power as it saved that change.
+- Damage to the last change alone, if the server was killed as it saved that, or lost power soon after.
 - A folder whose files have all been emptied or removed, which looks new, or one that has been put
   back to an older copy.
 

@@ -5,6 +5,7 @@ import io
 import logging
 import server/wal
 import ./lab { Command, Lab }
+import ./run_log
 
 const journal_name = "runs"
 const journal_files: List<Text> = ["{journal_name}.0", "{journal_name}.1"]
@@ -39,6 +40,9 @@ pub type SaveFailure = not_saved | in_doubt
 
 // Gives `lab` the runs that were saved, and keeps other servers out until the process ends.
 pub fn Folder.open(path: Path, min_growth: Size, edit lab: Lab) -> Folder {
+  claim never uses run_log.blank
+  claim never uses run_log.releases
+
   missing = journal_files.filter(file => {
     not (io.exists("{path}/{file}") catch e { fail OpenFailure.unusable("{e}") })
   })

@@ -219,7 +219,15 @@ fn Lab.is_already_done(self, command: Command) -> Bool {
   command is :close(name) and @runs.get(name) is some(run) and run.is_closed
 }
 
-pub fn Command.run_name(self) -> Name {
+pub fn Command.target(self) -> Name {
+  match self {
+    :open(name, _, _) | :sample(name, _, _) | :blank(name, _) => name
+    :close(name) | :forget(name) => name
+  }
+}
+
+// This is kept apart from `target`, so that a slip there can't change the claims too.
+spec fn Command.run_name(self) -> Name {
   match self {
     :open(name, _, _) | :sample(name, _, _) | :blank(name, _) => name
     :close(name) | :forget(name) => name
@@ -262,7 +270,7 @@ fn Lab.check(self, command: Command) {
     return check_memory(memory_kept_for_blanks)
   }
 
-  run = @runs.get(command.run_name()) else fail Refusal.no_such_run
+  run = @runs.get(command.target()) else fail Refusal.no_such_run
   match command {
     :sample(_, sample, scan) => {
       if not run.samples.has(sample) {
@@ -284,7 +292,7 @@ fn Lab.check(self, command: Command) {
 fn Lab.apply_and_log(edit self, take command: Command) -> Reply {
   proved require @allows(command)
 
-  name = copy command.run_name()
+  name = copy command.target()
   can_release = command is not :open(_, _, _) | :forget(_)
   has_count = command is :blank(_, _) | :close(_)
   released = @apply(command) catch _ { never }

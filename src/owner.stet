@@ -90,15 +90,14 @@ fn is_in_doubt(request: Request, lab: Lab, edit folder: Folder?) -> Bool {
   edit open_folder = folder else return false
   unsettled = open_folder.unsettled_command() else return false
   match request {
-    :command(command) => command.run_name() == unsettled.run_name()
+    :command(command) => command.target() == unsettled.target()
     :list(wanted) | :list_in_turn(wanted) => match wanted {
       :runs => unsettled is :open(_, _, _) | :forget(_)
-      :samples(run) => run == unsettled.run_name()
+      :samples(run) => run == unsettled.target()
     }
 
     // A released result stays true either way, and "pending" only says to ask again.
-    :result(run, sample, _) =>
-      run == unsettled.run_name() and lab.result(run, sample) is :refused(_)
+    :result(run, sample, _) => run == unsettled.target() and lab.result(run, sample) is :refused(_)
   }
 }
 
