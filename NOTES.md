@@ -1,12 +1,15 @@
 # Notes
 
 ## Open questions about the spec
-- Should a server that restarts after a crash, on a disk that's still full, answer results and lists?
-  It does, as the ticket asks for a full disk. But it can't make its fresh copy of the data until
-  there's room. If the disk had also failed to sync the very last change, and the server was killed
-  before it could erase that change, a power failure before there's room could undo what was shown
-  of it, against rule 11. The server can't tell that case from a harmless one, so ruling it out
-  would mean not answering about that run until there's room.
+- Should a blank be withdrawn once a released result rests on it? The ticket says that `WITHDRAW`
+  gets `OK` for any last blank, but that clashes with older rules, so in two cases it gets the new
+  `ERR blank_in_use`, and the run has to keep the blank or be sent again as a new run:
+  - The blank has corrected a sample. Either that result would change, against rules 3 and 4, or a
+    withdrawn blank would go on playing a part in it, against rule 14. So a contaminated blank can't
+    be taken back if samples were waiting for it. Allowing that needs a way to recall a result.
+  - It's the run's only blank, and has flagged a sample from before it. New blanks could then come on
+    both sides of that sample, which could neither stay flagged (rule 5) nor be corrected (rule 3).
+    Allowing that needs an exception to rule 5, or refusing those new blanks.
 
 ## Rules that must always hold
 1. My sample is corrected only by the nearest blank before it and the nearest blank after it.
@@ -25,9 +28,12 @@
 10. If I gave my run a gap, none of its samples is corrected by two blanks that are further apart
     than that.
 11. With `--data`, what the server has told anyone stays true through any stop, kill or power failure:
-    no scan that it took is lost or altered, and no released result changes.
+    no scan that it took is lost or altered, unless it's a blank that I withdrew, and no released
+    result changes. README.md gives the limits.
 12. A restart with `--data` releases no sample, and makes none be released twice.
 13. `LIST` names each of my run's samples once, and agrees with `RESULT` about it.
+14. A blank that I've withdrawn plays no part in any correction, even after a restart or a crash.
+15. Withdrawing a blank loses no sample, and no other blank.
 
 ## Other rules
 - A blank's drift is its own reading, and is subtracted, channel by channel.
@@ -46,7 +52,8 @@
 - Samples may arrive out of order, as long as none is earlier than the last blank. A blank releases
   the held samples up to its own time, and later ones stay held.
 - A sample with the same time as a blank is bracketed by that blank alone, whichever arrives first.
-- A blank can't be withdrawn.
+- A withdrawal that's wrong in several ways gets the first of `run_closed`, `no_such_blank` and
+  `blank_in_use`.
 - A sample that's sent again gets `sample_exists`, whatever its contents, and the first one stands.
 - A scan that's wrong in several ways gets the first of `run_closed`, `wrong_channels`, `too_early`,
   `blank_exists` and `too_late`. `run_full` and `server_full` come before those.
@@ -60,9 +67,9 @@
 - A connection is closed after a day of silence, or if one line takes over 30 seconds to arrive, or
   if its client leaves replies unread until the server has been unable to send for a minute.
 - The log has a line for each blank, correction and flag, with the first 32 channels and then `...`
-  if there are more.
+  if there are more. It has one for each withdrawal too, with the run and the time.
 - When memory is short, `OPEN` and `SAMPLE` get `server_full`, and a little later so does `BLANK`.
-  Results, lists, closing and forgetting still work, though a connection may be reset if many send
-  wide scans at once. No run is ever forgotten automatically.
+  Results, lists, withdrawing, closing and forgetting still work, though a connection may be reset
+  if many send wide scans at once. No run is ever forgotten automatically.
 - When memory is short, lists of over 64 KB are sent one at a time, so one may wait for another's
   client to read it.

@@ -105,6 +105,12 @@ disk is full, results and lists are still answered. Once there's room, changes a
 Until the disk works again, it does the same for any other change to that run, a list that would show
 the change, and a `RESULT` for a sample of that run that it doesn't have.
 
+**A limit on a full disk.** A server that restarts after a crash, on a disk that's still full, answers
+results and lists, though it can't make its fresh copy of the data until there's room. In one case a
+power failure can then undo an answer: the disk had failed to sync the very last change, the server
+was killed before it could erase that change, and the power fails before there's room. What the
+restarted server showed of that one change may then be lost.
+
 **Damage that looks like a crash.** Each change has a checksum, and a last write that a crash cut
 short is dropped, with a line in the log and a copy in `runs.torn`. These can't be told from that, so
 the server starts without the changes that they took, even ones that it had answered:
