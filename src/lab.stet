@@ -45,7 +45,7 @@ pub type Reply =
 spec fn Reply.is_taken(self) -> Bool { self is not :refused(_) | :in_doubt }
 
 pub type Lab { runs: Map<Name, Run> = Map() }
-  // Whatever is done to the lab, a run keeps its scans and results until it's closed and forgotten.
+  // Whatever is done to the lab, a run keeps its history until it's closed and forgotten.
   // `run_to_edit` only lends a run to another method, which then has to prove this.
   claim every method except [run_to_edit] {
     every name, was in old @runs {

@@ -17,6 +17,8 @@ pub table Refusal | explanation: Str {
   blank_exists    | "the run already has a blank at that time"
   too_early       | "the scan is earlier than the run's last blank"
   too_late        | "the blank is more than the run's gap after its last blank"
+  no_such_blank   | "the run has no blank, or its last one has another time"
+  blank_in_use    | "a released result rests on the blank, and can't be changed"
   no_such_sample  | "the run has no sample with that name"
   too_many_waits  | "the sample is still held, and no more requests can wait until some are answered"
   run_full        | "a run has at most 100000 samples"

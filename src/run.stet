@@ -38,19 +38,28 @@ pub type Run {
   }
 
   claim every method { keeps_history(old self, self) }
+  claim every method except [withdraw_blank] { keeps_blanks(old self, self) }
 
-// No scan is lost or altered, and nor is the status of a sample that has been released.
+// No scan is lost or altered, but for a last blank that no result rests on. Nor is the status of a
+// sample that has been released.
 pub spec fn keeps_history(before: Run, after: Run) -> Bool {
   after.channels == before.channels
     and after.gap == before.gap
     and (after.is_closed or not before.is_closed)
-    and after.blanks.size >= before.blanks.size
-    and (every i, blank in before.blanks { after.blanks[i] == blank })
+    and (keeps_blanks(before, after)
+      or (before.blanks.last() is some(last)
+        and before.can_withdraw(last.time)
+        and before.blanks == after.blanks + [last]))
     and every name, was in before.samples {
       after.samples.get(name) is some(now)
         and now.scan == was.scan
         and (was.status is :held or now.status == was.status)
     }
+}
+
+pub spec fn keeps_blanks(before: Run, after: Run) -> Bool {
+  after.blanks.size >= before.blanks.size
+    and every i, blank in before.blanks { after.blanks[i] == blank }
 }
 
 spec fn is_right(status: Status, time: Int, blanks: [Scan], is_closed: Bool) -> Bool {
@@ -108,6 +117,16 @@ pub spec fn adds_blank(before: Run, after: Run, blank: Scan) -> Bool {
     and after.is_closed == before.is_closed
     and after.blanks == before.blanks + [blank]
     and has_same_samples(before, after)
+}
+
+pub spec fn withdraws_blank(before: Run, after: Run, time: Time) -> Bool {
+  after.channels == before.channels
+    and after.gap == before.gap
+    and after.is_closed == before.is_closed
+    and (before.blanks.last() is some(last)
+      and last.time == time
+      and before.blanks == after.blanks + [last])
+    and identical(after.samples, before.samples)
 }
 
 pub spec fn closes(before: Run, after: Run) -> Bool {
@@ -189,6 +208,46 @@ pub fn Run.add_blank(edit self, take blank: Scan) -> List<Name> {
   @check_blank(blank)
   @blanks.push(blank)
   release_held(edit @samples, time => status_at(time, @blanks))
+}
+
+// ## Withdrawing a blank
+
+// Only the last blank can go, and only if it isn't any sample's nearest at or after its time.
+pub spec fn Run.can_withdraw(self, time: Time) -> Bool {
+  not @is_closed
+    and (@blanks.last() is some(last) and last.time == time)
+    and every _, sample in @samples {
+      sample.scan.time > time
+        or (@blanks.size > 1 and sample.scan.time <= @blanks[@blanks.size - 2].time)
+    }
+}
+
+pub fn Run.check_withdrawal(self, time: Time) {
+  claim succeeds == @can_withdraw(time)
+
+  if @is_closed { fail Refusal.run_closed }
+  if @blanks.last()?.time != time { fail Refusal.no_such_blank }
+  last = @blanks.size - 1
+  if @samples.any((_, sample) => rests_on(sample.status, last)) { fail Refusal.blank_in_use }
+}
+
+// Whether a sample of an open run was released by the blank at this position. A flag rests on the
+// first blank, since without it new blanks could come on both sides of the sample.
+fn rests_on(status: Status, blank: Size) -> Bool {
+  match status {
+    :held => false
+    :corrected(_, after) => after == blank
+    :unbracketed => blank == 0
+  }
+}
+
+pub fn Run.withdraw_blank(edit self, time: Time) {
+  claim succeeds == (old self).can_withdraw(time)
+  claim if succeeds { withdraws_blank(old self, self, time) }
+  claim if fails { identical(self, old self) }
+
+  @check_withdrawal(time)
+  _ = @blanks.pop()
 }
 
 // ## Releasing samples

@@ -83,11 +83,67 @@ test "a run stays open however many blanks it takes, with or without samples" {
   expect run.blanks.size == 2_000 and not run.is_closed
 }
 
+// ## Withdrawing a blank
+
+test "a withdrawal leaves the run as if the blank had never come" {
+  var run = Run(1, 100)
+  _ = run.add_sample("flagged", at(5, 50))
+  _ = run.add_blank(at(10, 2))
+  _ = run.add_sample("corrected", at(20, 50))
+  _ = run.add_blank(at(20, 4))
+  _ = run.add_sample("held", at(41, 50))
+
+  was = copy run
+  for time in [30, 40] { _ = run.add_blank(at(time, 900)) }
+  expect run.withdraw_blank(30) fails :no_such_blank
+  run.withdraw_blank(40)
+  expect run.withdraw_blank(40) fails :no_such_blank
+  run.withdraw_blank(30)
+  expect run == was
+}
+
+test "a blank that has corrected a sample stays, even if the sample came after it" {
+  (time, is_sample_first) = each((15, true), (20, true), (20, false))
+  var run = Run(1)
+  _ = run.add_blank(at(10, 2))
+  if is_sample_first { _ = run.add_sample("s", at(time, 50)) }
+  _ = run.add_blank(at(20, 4))
+  if not is_sample_first { _ = run.add_sample("s", at(time, 50)) }
+
+  was = copy run
+  expect run.withdraw_blank(20) fails :blank_in_use
+  expect run == was
+}
+
+test "a first blank that has flagged a sample stays, and a later one can still go" {
+  var run = Run(1)
+  _ = run.add_sample("s", at(5, 50))
+  for time in [10, 20] { _ = run.add_blank(at(time, 2)) }
+  run.withdraw_blank(20)
+  expect run.withdraw_blank(10) fails :blank_in_use
+  expect run.outcome("s") == :unbracketed([50])
+}
+
+test "a withdrawal that's wrong in several ways is told the first" {
+  var run = Run(1)
+  expect run.withdraw_blank(0) fails :no_such_blank
+  _ = run.add_blank(at(10, 2))
+  _ = run.add_sample("s", at(10, 50))
+  expect run.withdraw_blank(each(9, 11)) fails :no_such_blank
+  _ = run.close()
+  expect run.withdraw_blank(each(10, 11)) fails :run_closed
+}
+
 // ## A plain model, written from the spec
 
 // With so few times, steps often tie or come out of order.
 type SmallTime = Int where 0 <= it <= 6
-type Step = sample(time: SmallTime, value: i8) | blank(time: SmallTime, value: i8) | close
+
+type Step =
+  | sample(time: SmallTime, value: i8)
+  | blank(time: SmallTime, value: i8)
+  | withdraw(time: SmallTime)
+  | close
 
 data Reading { time: SmallTime, value: i8 }
 type Model { blanks: List<Reading> = [], samples: List<Reading> = [], is_closed: Bool = false }
@@ -96,14 +152,22 @@ fn Model.accepts(self, step: Step) -> Bool {
   match step {
     :sample(time, _) => not @is_closed and @blanks.all(blank => blank.time <= time)
     :blank(time, _) => not @is_closed and @blanks.all(blank => blank.time < time)
+    :withdraw(time) => not @is_closed and @blanks.last()?.time == time and not @needs_last_blank()
     :close => true
   }
+}
+
+// Whether any result would be different without it.
+fn Model.needs_last_blank(self) -> Bool {
+  without = Model { ..self, blanks: @blanks[..@blanks.size - 1] }
+  @samples.any(sample => without.outcome(sample) != @outcome(sample))
 }
 
 fn Model.record(edit self, step: Step) {
   match step {
     :sample(time, value) => @samples.push(Reading { time, value })
     :blank(time, value) => @blanks.push(Reading { time, value })
+    :withdraw(time) => @blanks.retain(blank => blank.time != time)
     :close => @is_closed = true
   }
 }
@@ -128,6 +192,10 @@ fn take_step(edit run: Run, step: Step) -> List<Name> {
   match step {
     :sample(time, value) => run.add_sample("s{run.samples.size}", at(time, Level(value)))
     :blank(time, value) => run.add_blank(at(time, Level(value)))
+    :withdraw(time) => {
+      run.withdraw_blank(time)
+      []
+    }
     :close => run.close()
   }
 }
