@@ -41,6 +41,7 @@ pub type SaveFailure = not_saved | in_doubt
 // Gives `lab` the runs that were saved, and keeps other servers out until the process ends.
 pub fn Folder.open(path: Path, min_growth: Size, edit lab: Lab) -> Folder {
   claim never uses run_log.blank
+  claim never uses run_log.withdrawal
   claim never uses run_log.releases
 
   missing = journal_files.filter(file => {

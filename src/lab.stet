@@ -8,6 +8,7 @@ import ./listing
 import ./refusal { Refusal }
 import ./run {
   Outcome, Run, adds_blank, adds_sample, closes, keeps_history, lists_releases, reports,
+  withdraws_blank,
 }
 import ./run_log
 import ./scan { ChannelCount, Gap, Name, Scan, Time }
@@ -28,6 +29,7 @@ pub type Command =
   | blank(run: Name, scan: Scan)
   | close(run: Name)
   | forget(run: Name)
+  | withdraw(run: Name, time: Time)
 
 pub Command is Bytes
 
@@ -129,17 +131,25 @@ pub fn Lab.handle(edit self, take command: Command, edit folder: Folder?) -> Rep
       and not config.has_memory_for_growth returned false
       and Folder.save never called
       and run_log.blank never called
+      and run_log.withdrawal never called
       and run_log.releases never called
   }
 
   claim (folder is none) == (old folder is none)
 
-  // Closing and forgetting don't depend on memory, so a full server can always be emptied.
-  claim if old command is :close(_) | :forget(_) { config.has_memory_for_growth never called }
+  // Closing, forgetting and withdrawing don't depend on memory, so a full server can be emptied.
+  claim if old command is :close(_) | :forget(_) | :withdraw(_, _) {
+    config.has_memory_for_growth never called
+  }
 
   // The log is given just the samples that this releases, and a reply's count is how many they are.
   claim run_log.releases.calls.size
-    == if not result.is_taken() or old command is :open(_, _, _) | :forget(_) { 0 } else { 1 }
+    == if not result.is_taken() or old command is :open(_, _, _) | :forget(_) | :withdraw(_, _) {
+      0
+    } else {
+      1
+    }
+
   claim every run_log.releases(name, run, released) returned _ {
     name == (old command).run_name()
       and ((old @runs).get(name) is some(was) and lists_releases(released, was, run))
@@ -151,13 +161,22 @@ pub fn Lab.handle(edit self, take command: Command, edit folder: Folder?) -> Rep
       }
   }
 
-  claim if old command is :open(_, _, _) | :forget(_) { result is :done or not result.is_taken() }
+  claim if old command is :open(_, _, _) | :forget(_) | :withdraw(_, _) {
+    result is :done or not result.is_taken()
+  }
 
   // The log is given each blank that's taken, and no other.
   claim if old command is :blank(name, scan) and result.is_taken() {
     run_log.blank(name, scan) called and run_log.blank.calls.size == 1
   } else {
     run_log.blank never called
+  }
+
+  // It's given each withdrawal that's made, and no other.
+  claim if old command is :withdraw(name, time) and result.is_taken() {
+    run_log.withdrawal(name, time) called and run_log.withdrawal.calls.size == 1
+  } else {
+    run_log.withdrawal never called
   }
 
   @check(command) catch refusal { return :refused(refusal) }
@@ -168,6 +187,7 @@ pub fn Lab.handle(edit self, take command: Command, edit folder: Folder?) -> Rep
   }
 
   if command is :blank(name, scan) { run_log.blank(name, scan) }
+  if command is :withdraw(name, time) { run_log.withdrawal(name, time) }
   @apply_and_log(command)
 }
 
@@ -222,7 +242,7 @@ fn Lab.is_already_done(self, command: Command) -> Bool {
 pub fn Command.target(self) -> Name {
   match self {
     :open(name, _, _) | :sample(name, _, _) | :blank(name, _) => name
-    :close(name) | :forget(name) => name
+    :close(name) | :forget(name) | :withdraw(name, _) => name
   }
 }
 
@@ -230,7 +250,7 @@ pub fn Command.target(self) -> Name {
 spec fn Command.run_name(self) -> Name {
   match self {
     :open(name, _, _) | :sample(name, _, _) | :blank(name, _) => name
-    :close(name) | :forget(name) => name
+    :close(name) | :forget(name) | :withdraw(name, _) => name
   }
 }
 
@@ -242,6 +262,7 @@ spec fn Lab.allows(self, command: Command) -> Bool {
     :sample(_, sample, scan) =>
       run.can_take(scan) and not run.samples.has(sample) and run.samples.size < 100_000
     :blank(_, scan) => run.can_take_blank(scan)
+    :withdraw(_, time) => run.can_withdraw(time)
     :close(_) => true
     :forget(_) => run.is_closed
   }
@@ -256,6 +277,7 @@ spec fn carries_out(command: Command, before: Lab, after: Lab) -> Bool {
   match command {
     :sample(_, sample, scan) => adds_sample(was, now, sample, scan)
     :blank(_, scan) => adds_blank(was, now, scan)
+    :withdraw(_, time) => withdraws_blank(was, now, time)
     :close(_) => closes(was, now)
     :open(_, _, _) | :forget(_) => false
   }
@@ -284,6 +306,7 @@ fn Lab.check(self, command: Command) {
       check_memory(0)
       run.check_blank(scan)
     }
+    :withdraw(_, time) => run.check_withdrawal(time)
     :forget(_) => if not run.is_closed { fail Refusal.run_open }
     :open(_, _, _) | :close(_) => {}
   }
@@ -293,7 +316,7 @@ fn Lab.apply_and_log(edit self, take command: Command) -> Reply {
   proved require @allows(command)
 
   name = copy command.target()
-  can_release = command is not :open(_, _, _) | :forget(_)
+  can_release = command is not :open(_, _, _) | :forget(_) | :withdraw(_, _)
   has_count = command is :blank(_, _) | :close(_)
   released = @apply(command) catch _ { never }
   if can_release { run_log.releases(name, @runs[name], released) }
@@ -310,6 +333,10 @@ fn Lab.apply(edit self, take command: Command) -> List<Name> {
     }
     :sample(name, sample, scan) => @run_to_edit(name).add_sample(sample, scan)
     :blank(name, scan) => @run_to_edit(name).add_blank(scan)
+    :withdraw(name, time) => {
+      @run_to_edit(name).withdraw_blank(time)
+      []
+    }
     :close(name) => @run_to_edit(name).close()
     :forget(name) => {
       @forget(name)

@@ -18,8 +18,9 @@ import ./owner
 import ./run_log
 import ./talk
 
-// These two prove what they give the log, so nothing else may give it a blank or a release.
+// These two prove what they give the log, so nothing else may give it these lines.
 claim never uses run_log.blank except [Lab.handle]
+claim never uses run_log.withdrawal except [Lab.handle]
 claim never uses run_log.releases except [Lab.handle, Lab.close_all]
 
 // Only a start may change the runs without saving or logging the change.

@@ -28,9 +28,11 @@ fn parse_command(words: [Str]) -> Command {
     ["SAMPLE", run, sample, time, ..] =>
       :sample(parse_name(run), parse_name(sample), parse_scan(time, words[4..]))
     ["BLANK", run, time, ..] => :blank(parse_name(run), parse_scan(time, words[3..]))
+    ["WITHDRAW", run, time] => :withdraw(parse_name(run), parse_time(time))
     ["CLOSE", run] => :close(parse_name(run))
     ["FORGET", run] => :forget(parse_name(run))
-    ["OPEN" | "SAMPLE" | "BLANK" | "CLOSE" | "FORGET", ..] => fail Refusal.bad_arguments
+    ["OPEN" | "SAMPLE" | "BLANK" | "WITHDRAW" | "CLOSE" | "FORGET", ..] =>
+      fail Refusal.bad_arguments
     else => fail Refusal.unknown_command
   }
 }

@@ -10,12 +10,16 @@ test "a malformed request is told what's wrong" {
     "OPEN r 1 {each("0", "-1", "1.5", "1e3", "1000000000000001", "9".repeat(30))}"
   ) fails :bad_gap
   expect parse("BLANK r {each("-1", "1.5", "1000000000000001", "9".repeat(30))} 1") fails :bad_time
+  expect parse("WITHDRAW r {each("-1", "1.5", "1000000000000001")}") fails :bad_time
   expect parse("RESULT r s {each("-1", "1s", "3600001", "9223372036854775807")}") fails :bad_wait
 }
 
 test "a command with a word too many or too few isn't carried out" {
   expect parse(
     each(
+      "WITHDRAW",
+      "WITHDRAW r",
+      "WITHDRAW r 1 2",
       "CLOSE",
       "CLOSE r q",
       "FORGET",
@@ -35,6 +39,7 @@ test "every name in a request is checked" {
     "BLANK * 0 1",
     "RESULT * s",
     "RESULT r * 0",
+    "WITHDRAW * x",
     "CLOSE *",
     "FORGET *",
     "LIST *",
@@ -47,6 +52,7 @@ test "each limit's own value is allowed" {
   expect parse("OPEN {name} 8192") is :command(:open(run, 8192, none)) and run == name
   expect parse("OPEN r 2 1") == :command(:open("r", 2, 1))
   expect parse("OPEN r 2 1000000000000000") == :command(:open("r", 2, 1_000_000_000_000_000))
+  expect parse("WITHDRAW r 1000000000000000") == :command(:withdraw("r", 1_000_000_000_000_000))
   expect parse("RESULT r s 3600000") == :result("r", "s", 1h)
   expect parse("SAMPLE r s 1000000000000000 -1000000000000") == :command(:sample("r", "s", Scan {
     time: 1_000_000_000_000_000,
@@ -119,6 +125,6 @@ test "what's written reads back the same" (intensity: Intensity) {
 }
 
 test "no line makes the parser panic" (line: List<u8>) {
-  prefix = each("", "OPEN ", "SAMPLE r s ", "BLANK r 1 ", "RESULT r ")
+  prefix = each("", "OPEN ", "SAMPLE r s ", "BLANK r 1 ", "WITHDRAW r ", "RESULT r ")
   _ = parse(concat([prefix, line])) catch _ {}
 }

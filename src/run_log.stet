@@ -1,8 +1,8 @@
-// The log's line for each blank, each released correction and each unbracketed flag.
+// The log's line for each blank, withdrawal, released correction and unbracketed flag.
 import logging
 import ./drift
 import ./run { Run }
-import ./scan { Intensity, Level, Name, Scan }
+import ./scan { Intensity, Level, Name, Scan, Time }
 
 // The log cuts a field off at 1,000 bytes, which could be in the middle of a number.
 const max_logged_channels = 32
@@ -13,6 +13,10 @@ pub fn blank(run_name: Name, scan: Scan) {
     ("time", "{scan.time}"),
     ("drift", levels_field(scan.intensities)),
   ])
+}
+
+pub fn withdrawal(run_name: Name, time: Time) {
+  logging.info("withdrawn", [("run", "{run_name}"), ("time", "{time}")])
 }
 
 pub fn still_held(count: Int) { logging.info("samples still held", [("count", "{count}")]) }
