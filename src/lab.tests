@@ -1,6 +1,12 @@
 // With so few names and times, commands often meet the same run, tie or come out of order.
 type SmallTime = Int where 0 <= it <= 9
-type Step = sample(time: SmallTime, value: i8) | blank(time: SmallTime, value: i8) | close | forget
+
+type Step =
+  | sample(time: SmallTime, value: i8)
+  | blank(time: SmallTime, value: i8)
+  | withdraw
+  | close
+  | forget
 
 test "a lab's commands rebuild it exactly, with its samples in order" (steps: List<(Bool, Step)>) {
   var lab = Lab()
@@ -10,6 +16,7 @@ test "a lab's commands rebuild it exactly, with its samples in order" (steps: Li
       :sample(time, value) =>
         :sample(name, "s{at}", Scan { time, intensities: [scan.Level(value)] })
       :blank(time, value) => :blank(name, Scan { time, intensities: [scan.Level(value)] })
+      :withdraw => :withdraw(name, lab.runs.get(name)?.blanks.last()?.time else 0)
       :close => :close(name)
       :forget => :forget(name)
     }

@@ -777,14 +777,17 @@ fn send_until_closed(lines: Str) -> Text {
 test "while a change may or may not be on the disk, nothing that depends on it is answered" {
   (change, question, reply) = each(
     ("BLANK mon 3000 6 7", "LIST mon", "LIST open 2000 early:unbracketed b:corrected a:held"),
+    ("WITHDRAW spare 5", "LIST spare", "LIST open 5"),
+    ("WITHDRAW spare 5", "SAMPLE spare s 4 1", "ERR too_early"),
     ("CLOSE mon", "FORGET mon", "ERR run_open"),
     ("SAMPLE mon c 2600 1 1", "RESULT mon c 0", "ERR no_such_sample"),
-    ("OPEN tue 1", "RUNS", "RUNS done mon other"),
-    ("FORGET done", "RUNS", "RUNS done mon other"),
+    ("OPEN tue 1", "RUNS", "RUNS done mon other spare"),
+    ("FORGET done", "RUNS", "RUNS done mon other spare"),
   )
   with_saving_server(() => {
     measure_monday()
     expect_replies([("OPEN other 1", "OK"), ("OPEN done 1", "OK"), ("CLOSE done", "OK 0")])
+    expect_replies([("OPEN spare 1", "OK"), ("BLANK spare 5 1", "OK 0")])
     expect send("script", "RESULT mon a 60000") == ""
 
     since = checkpoint()
@@ -818,6 +821,7 @@ test "whatever fails, a change is whole or absent, and what anyone was told stay
     ("OPEN q 1", "OK", "RUNS", "RUNS done q r"),
     ("SAMPLE r t 0 9", "OK", "LIST r", "LIST open 0 s:held t:corrected"),
     ("BLANK r 100 6", "OK 1", "LIST r", "LIST open 100 s:corrected"),
+    ("WITHDRAW r 0", "OK", "LIST r", "LIST open - s:held"),
     ("CLOSE r", "OK 1", "LIST r", "LIST closed 0 s:unbracketed"),
     ("FORGET done", "OK", "RUNS", "RUNS r"),
   )
@@ -997,6 +1001,28 @@ test "a blank that a released result rests on can't be withdrawn, whatever the d
   })
 }
 
+test "a sample that races with a withdrawal either keeps the blank or isn't corrected by it" {
+  with_server(() => {
+    hold_sample()
+    lines = ["SAMPLE r t 0 9", "WITHDRAW r 0"]
+    replies = simulate(only: [], () => tasks.map_index(2, i => send_once("client-{i}", lines[i])))
+    result = send("script", "RESULT r t 0")
+    expect (replies, result) == (["OK", "OK"], "PENDING")
+      or (replies, result) == (["OK", "ERR blank_in_use"], "CORRECTED 0 0 7")
+  })
+}
+
+test "of the clients that withdraw the same blank at once, one succeeds" {
+  with_server(() => {
+    hold_sample()
+    expect send("instrument", "BLANK r 40 900") == "OK 0"
+    replies =
+      simulate(only: [], () => tasks.map_index(3, i => send_once("client-{i}", "WITHDRAW r 40")))
+    expect replies.sorted() == ["ERR no_such_blank", "ERR no_such_blank", "OK"]
+    expect_replies([("BLANK r 100 6", "OK 1"), ("RESULT r s", "CORRECTED 0 100 96")])
+  })
+}
+
 // ## When the folder is wrong
 
 const journal_files: List<Text> = ["lab/data/runs.0", "lab/data/runs.1"]
@@ -1059,12 +1085,13 @@ fn random_step(edit rng: random.Rng, last_blank_time: Int) -> Step {
     values: List.filled_by(if rng.below(10) == 0 { 1 } else { 2 }, _ => 60 * (rng.below(99) - 49)),
   }
 
-  match rng.below(20) {
+  match rng.below(24) {
     0 => :close
     1..=2 => :forget
     3..=5 => :open(reading.values.size, if rng.below(2) == 0 { none } else { 1 + rng.below(6) })
     6..=7 => :result(sample)
-    8..=12 => :blank(reading)
+    8..=13 => :blank(reading)
+    14..=16 => :withdraw(if rng.below(4) == 0 { reading.time } else { last_blank_time })
     else => :sample(sample, reading)
   }
 }

@@ -7,6 +7,7 @@ pub type Step =
   | open(channels: Int, gap: Int?)
   | sample(name: Text, reading: Reading)
   | blank(Reading)
+  | withdraw(time: Int)
   | result(name: Text)
   | list
   | runs
@@ -34,6 +35,7 @@ pub fn line(run: Str, step: Step) -> Text {
     :open(channels, some(gap)) => "OPEN {run} {channels} {gap}"
     :sample(name, reading) => "SAMPLE {run} {name} {reading.time} {words(reading.values)}"
     :blank(reading) => "BLANK {run} {reading.time} {words(reading.values)}"
+    :withdraw(time) => "WITHDRAW {run} {time}"
     :result(name) => "RESULT {run} {name} 0"
     :list => "LIST {run}"
     :runs => "RUNS"
@@ -64,6 +66,10 @@ pub fn Model.take_step(edit self, name: Str, step: Step) -> Effect {
         "info: blank run=\"{name}\" time={reading.time} drift=\"{words(reading.values)}\""
       Effect { reply: "OK {released.size}", log: [logged] + released }
     }
+    :withdraw(time) => {
+      @runs[name] = @runs[name].without_blank(time)
+      Effect { reply: "OK", log: ["info: withdrawn run=\"{name}\" time={time}"] }
+    }
     :result(sample) => Effect { reply: @runs[name].release(sample)?.reply else "PENDING" }
     :list => Effect { reply: @runs[name].list() }
     :runs => Effect { reply: (["RUNS"] + @runs.keys().sorted()).join(" ") }
@@ -89,12 +95,14 @@ fn Model.refusal(self, name: Str, step: Step) -> Text? {
   run = @runs.get(name) else return "no_such_run"
   match step {
     :sample(sample, _) if run.samples.has(sample) => "sample_exists"
-    :sample(_, _) | :blank(_) if run.is_closed => "run_closed"
+    :sample(_, _) | :blank(_) | :withdraw(_) if run.is_closed => "run_closed"
     :sample(_, scan) | :blank(scan) if scan.values.size != run.channels => "wrong_channels"
     :sample(_, scan) | :blank(scan) if run.blanks.any(blank => blank.time > scan.time) =>
       "too_early"
     :blank(scan) if run.blanks.any(blank => blank.time == scan.time) => "blank_exists"
     :blank(scan) if run.is_past_gap(scan.time) => "too_late"
+    :withdraw(time) if @last_blank_time(name) != time => "no_such_blank"
+    :withdraw(time) if run.needs_blank(time) => "blank_in_use"
     :result(sample) if not run.samples.has(sample) => "no_such_sample"
     :forget if not run.is_closed => "run_open"
     else => none
@@ -104,6 +112,15 @@ fn Model.refusal(self, name: Str, step: Step) -> Text? {
 fn ModelRun.is_past_gap(self, time: Int) -> Bool {
   gap = @gap else return false
   not @blanks.is_empty() and @blanks.all(blank => blank.time + gap < time)
+}
+
+fn ModelRun.without_blank(self, time: Int) -> ModelRun {
+  ModelRun { ..self, blanks: @blanks.filter(blank => blank.time != time) }
+}
+
+// Whether any result would be different without it.
+fn ModelRun.needs_blank(self, time: Int) -> Bool {
+  @samples.any((name, _) => @without_blank(time).release(name) != @release(name))
 }
 
 // Each sample's word is taken from the reply to RESULT.
