@@ -126,6 +126,9 @@ def one_blank_releases_a_full_run_to_many_waiting_clients():
         assert client.ask("SAMPLE r extra 1" + " 7" * 32).startswith("ERR run_full ")
         assert client.ask("SAMPLE r s1 1" + " 7" * 32).startswith("ERR sample_exists ")
 
+        client.expect("WITHDRAW r 0", "OK")
+        client.expect("BLANK r 0" + " 0" * 32, "OK 0")
+
         scripts = {n: clients.enter_context(Client()) for n in range(1, 201)}
         for n, script in scripts.items():
             script.send(f"RESULT r s{n} 60000")

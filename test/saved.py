@@ -95,6 +95,52 @@ def a_full_server_starts_again_in_the_same_memory():
             client.expect("OPEN r 1", "OK")
 
 
+def a_blank_is_withdrawn_from_a_folder_that_an_earlier_server_wrote():
+    # The server from before WITHDRAW wrote these for: OPEN r 1 5000, BLANK r 1000 2,
+    # SAMPLE r a 1500 100, BLANK r 2000 4, BLANK r 3000 900, SAMPLE r b 3500 50, OPEN q 1, CLOSE q
+    # and FORGET q.
+    journal = bytes.fromhex(
+        "0a323138343231333439362031200a0a3333393335323533353420313520c397174172011988130a0a323230"
+        "3335323739333120343020c2ae734172822138d8c6ea0180841e0019e8030a0a313839393534323237342037"
+        "3520c3441441724161822138d8c6ea0100e1f50519dc050a0a333736363333353332392031313220c2ae7341"
+        "72822138d8c6ea0100093d0019d0070a0a343136383539363639352031343820c2ae734172822138d8c6ea01"
+        "00e9a43519b80b0a0a313433333232393538392031383420c3441441724162822138d8c6ea0180f0fa0219ac"
+        "0d0a0a3636393430373137362032323220c39717417101e00a0a323239383039383039352032343520c1e81c"
+        "41710a0a323139353333313635352032363720c1401941710a0a31383337353936393337203d3238390a"
+    )
+    shutil.rmtree(DATA, ignore_errors=True)
+    DATA.mkdir()
+    (DATA / "runs.0").write_bytes(journal.ljust(69_632, b"\0"))
+    (DATA / "runs.1").write_bytes(b"\n" + b"-" * 62 + b"\n")
+    with server() as (_, client):
+        client.expect("RUNS", "RUNS r")
+        client.expect("LIST r", "LIST open 3000 a:corrected b:held")
+        client.expect("WITHDRAW r 3000", "OK")
+    with server() as (_, client):
+        assert client.ask("WITHDRAW r 2000").startswith("ERR blank_in_use ")
+        client.expect("BLANK r 4000 8", "OK 1")
+        client.expect("RESULT r a", "CORRECTED 1000 2000 97")
+        client.expect("RESULT r b", "CORRECTED 2000 4000 43")
+
+
+def a_full_server_withdraws_its_blanks_and_they_stay_gone():
+    with server("64M", is_new=True) as (_, client):
+        client.expect(f"OPEN r {MAX_CHANNELS}", "OK")
+        client.expect(f"SAMPLE r s 100000{WIDEST}", "OK")
+        blanks = 0
+        while (reply := client.ask(f"BLANK r {blanks}{WIDEST}")) == "OK 0":
+            blanks += 1
+        assert reply.startswith("ERR server_full "), reply
+        assert set(client.ask_all(f"WITHDRAW r {n}" for n in reversed(range(1, blanks)))) == {"OK"}
+        client.expect(f"SAMPLE r t 1{WIDEST}", "OK")  # The withdrawals have freed their memory.
+
+    with server("64M") as (_, client):
+        client.expect("LIST r", "LIST open 0 s:held t:held")
+        client.expect(f"BLANK r 100000{WIDEST}", "OK 2")
+        client.expect("RESULT r t", "CORRECTED 0 100000" + " 0" * MAX_CHANNELS)
+    assert count_logged("info: withdrawn ") == blanks - 1
+
+
 def forgotten_runs_do_not_pile_up_between_restarts():
     with server(is_new=True) as (_, client):
         assert client.ask_all(["OPEN kept 1", "SAMPLE kept s 5 9"]) == ["OK", "OK"]
@@ -170,6 +216,8 @@ def a_folder_that_is_in_use_or_damaged_stops_the_server():
 run_checks(
     a_full_run_comes_back_whole_through_a_hang_up,
     a_full_server_starts_again_in_the_same_memory,
+    a_blank_is_withdrawn_from_a_folder_that_an_earlier_server_wrote,
+    a_full_server_withdraws_its_blanks_and_they_stay_gone,
     forgotten_runs_do_not_pile_up_between_restarts,
     no_kill_loses_a_scan_that_was_answered,
     changes_are_taken_again_once_the_file_may_grow,
