@@ -7,8 +7,8 @@ import ./folder { Folder }
 import ./listing
 import ./refusal { Refusal }
 import ./run {
-  Outcome, Run, adds_blank, adds_sample, closes, keeps_history, lists_releases, reports,
-  withdraws_blank,
+  Outcome, Run, adds_blank, adds_sample, closes, keeps_blanks, keeps_history, lists_releases,
+  reports, withdraws_blank,
 }
 import ./run_log
 import ./scan { ChannelCount, Gap, Name, Scan, Time }
@@ -52,6 +52,13 @@ pub type Lab { runs: Map<Name, Run> = Map() }
   claim every method except [run_to_edit] {
     every name, was in old @runs {
       if @runs.get(name) is some(now) { keeps_history(was, now) } else { was.is_closed }
+    }
+  }
+
+  // Only a command can take a blank away, and `carries_out` says which.
+  claim every method except [run_to_edit, handle, restore, apply_and_log, apply] {
+    every name, was in old @runs {
+      if @runs.get(name) is some(now) { keeps_blanks(was, now) }
     }
   }
 

@@ -250,6 +250,13 @@ pub fn Run.withdraw_blank(edit self, time: Time) {
   _ = @blanks.pop()
 }
 
+// A blank that releases nothing can be withdrawn at once.
+pub proof fn idle_blank_can_be_withdrawn(before: Run, after: Run, blank: Scan) {
+  require not before.is_closed, adds_blank(before, after, blank), lists_releases([], before, after)
+
+  claim after.can_withdraw(blank.time)
+}
+
 // ## Releasing samples
 
 // Flags the samples that are still held, and returns their names in order of arrival.
@@ -329,6 +336,14 @@ pub proof fn released_outcome_never_changes(before: Run, after: Run, name: Name)
   require keeps_history(before, after), before.samples.has(name)
 
   claim before.outcome(name) is :pending or after.outcome(name) == before.outcome(name)
+}
+
+// A withdrawal changes no result, and none of them came from the blank.
+pub proof fn no_outcome_has_a_withdrawn_blank(before: Run, after: Run, time: Time, name: Name) {
+  require withdraws_blank(before, after, time), before.samples.has(name)
+
+  claim after.outcome(name) == before.outcome(name)
+  claim if before.outcome(name) is :corrected(from, to, _) { from != time and to != time }
 }
 
 pub spec fn reports(outcome: Outcome, sample: Sample, blanks: [Scan]) -> Bool {
