@@ -51,6 +51,7 @@ A request is one line of words, and gets one line back. Here `>` is sent and `<`
 | `OPEN run channels [gap]` | Starts a run whose scans each have that many intensities, and whose blanks are at most `gap` milliseconds apart | `OK` |
 | `SAMPLE run sample time intensity…` | Announces a sample | `OK` |
 | `BLANK run time intensity…` | Announces a blank, whose intensities are the drift | `OK` and how many samples it released |
+| `WITHDRAW run time` | Takes back the run's last blank, if that's its time and no released result rests on it | `OK` |
 | `RESULT run sample [wait]` | Waits up to `wait` milliseconds for the sample's release: 30 seconds by default, and at most an hour | One of the three below |
 | `CLOSE run` | Flags the samples that are still held, and refuses any more scans | `OK` and how many it flagged |
 | `FORGET run` | Discards a closed run and its results, which frees its memory and its name | `OK` |
@@ -65,6 +66,15 @@ A gap, from 1 to 10^15, catches a blank with a mistaken time. One that's more th
 run's last blank gets `ERR too_late`. The gap doesn't apply to samples or to the first blank, and a
 run opened without one has no limit. A mistake in the first blank, or within the gap, isn't caught.
 A lab that really overruns its gap has to close the run and open another.
+
+`WITHDRAW` leaves an open run as if its last blank had never come. The one before it is the last
+again, and can be withdrawn in turn. Held samples stay held, and waits go on. Any time but the last
+blank's gets `ERR no_such_blank`, so sending the request twice doesn't lose two blanks. A new blank
+may have the withdrawn one's time, and the same request would then withdraw that.
+
+**A blank that has corrected or flagged a sample can't be withdrawn,** because a released result never
+changes. It gets `ERR blank_in_use`. That's a blank that was answered with more than `OK 0`, or that
+has since corrected a sample at its own time. To do without one, send the scans again as a new run.
 
 Waiting requests may take up three quarters of the connections that the server has room for, which
 leaves the rest for the blanks that they're waiting for. Past that, a `RESULT` that would have to wait
@@ -86,14 +96,15 @@ a millionth reads as 0,** so scale very small units before you send them.
 ## The data folder
 The folder is made if need be. Each change is synced to it before it's answered, shown or logged, so
 the disk sets the pace, and other requests wait meanwhile. A change that got no answer has happened
-wholly or not at all, so send it again. `run_exists`, `sample_exists` or `blank_exists` then means
-that it had arrived. A crash may lose log lines, but none is repeated.
+wholly or not at all, so send it again. `run_exists`, `sample_exists`, `blank_exists` or
+`no_such_blank` then means that it had arrived. A crash may lose log lines, but none is repeated.
 
 **Starting.** The server loads every run before it listens, in the memory that it had before. That
 takes about a second for each GB, and longer for a run with very many samples and blanks: 2 seconds
-for 100,000 samples among 10,000 blanks, and 15 among 100,000. If the folder can't be used, another
-server is using it, or its data is damaged, the server says which and exits with 1. It leaves damaged
-data as it was.
+for 100,000 samples among 10,000 blanks, and 15 among 100,000. Until the next rewrite, a withdrawn
+blank counts as two. If the folder can't be used, another server is using it, or its data is damaged,
+the server says which and exits with 1. It leaves damaged data as it was. A server from before
+`WITHDRAW` takes a saved withdrawal for damage.
 
 **Space.** The data is rewritten without the forgotten runs each time it has grown by 4 MiB, or has
 doubled if that's more. So `FORGET` doesn't free disk space at once. A rewrite needs room for a copy
@@ -135,7 +146,7 @@ reaches its reader.
 and an exponent: it's rounded to the nearest millionth, and a tie to the even one, unless it's far
 out of range. One that the library does read exactly is left as it is.
 
-**For a run,** whatever scans it's given and in whatever order:
+**For a run,** whatever scans and withdrawals it's given and in whatever order:
 - A sample is corrected only by the nearest blank at or before its time and the nearest at or after it.
 - If the run has a gap, no sample is corrected by two blanks that are further apart than that.
 - Each corrected intensity is the raw one less the straight-line drift. That drift is rounded to the
@@ -144,19 +155,23 @@ out of range. One that the library does read exactly is left as it is.
 - A sample with a blank on each side is corrected. One that can no longer get both is flagged, and
   keeps its raw intensities. Any other is pending, and a closed run has none pending.
 - Each sample is released at most once, and has been by the time the run is closed.
+- A withdrawal removes the last blank, and leaves every other blank, sample and result as it was. No
+  result came from that blank, and later ones only come from the blanks that the run then has.
 
 **For each command,** whatever runs the server has, unless an earlier change to its run is in doubt:
 - It does what it asks to the run that it names, and nothing more: a sample adds no blank, a blank adds
   no sample, and neither closes the run. It leaves every other run alone.
 - A refused command changes nothing.
-- A valid command is only refused if it can't be saved or the memory check fails, which `CLOSE` and
-  `FORGET` never make. An invalid one is always refused, and never as `not_saved`.
+- A valid command is only refused if it can't be saved or the memory check fails, which `WITHDRAW`,
+  `CLOSE` and `FORGET` never make. An invalid one is always refused, and never as `not_saved`.
 - `OPEN` needs a free name, `CLOSE` a run, and `FORGET` a closed run. A scan needs an open run and the
   right number of channels, can't be earlier than the last blank, and can't repeat a sample's name or
   a blank's time. A blank can't be more than the run's gap after the last one. A run takes 100,000
   samples and no more.
-- No scan is lost or altered and no released result changes, until the run is forgotten. It can't be
-  forgotten while it holds a sample that hasn't been released.
+- `WITHDRAW` needs an open run and its last blank's time, and that blank can't be the nearest at or
+  after any sample. So a blank that releases nothing can be withdrawn straight away.
+- No scan is lost or altered, unless it's a blank that's withdrawn, and no released result changes,
+  until the run is forgotten. It can't be forgotten while it holds a sample that hasn't been released.
 - The number that `BLANK` or `CLOSE` answers with is how many samples it released.
 
 **For saving,** with `--data`:
@@ -164,7 +179,7 @@ out of range. One that the library does read exactly is left as it is.
   synced a record which reads back as that command. One that isn't saved leaves the runs as they were.
 - No command that's invalid or short of memory is saved, and none is saved twice for one request.
 - When a start applies a valid command again, it succeeds and does just what the command asks, as it
-  did the first time. Starting logs no blank or release.
+  did the first time. Starting logs no blank, withdrawal or release.
 
 **`LIST`'s line** has the run's state, its last blank's time, and each of its samples once, with the
 status that `RESULT` goes by.
@@ -177,9 +192,9 @@ status that `RESULT` goes by.
 - It looks between any two commands, so a `FORGET` can't overtake a request that's already waiting.
 
 **For the log and a shutdown:**
-- Each blank that's taken is handed to the log's code once. Each release gets one line, which is a
-  warning if the sample was flagged. A corrected sample's line is given the correction that its result
-  has, for the channels that are logged.
+- Each blank that's taken or withdrawn is handed to the log's code once for that. Each release gets one
+  line, which is a warning if the sample was flagged. A corrected sample's line is given the correction
+  that its result has, for the channels that are logged.
 - Without `--data`, when the task that owns the runs is told to stop, it closes every run, flags each
   sample that's still held and gives it a log line, and takes no more commands. With `--data`, it
   skips that closing.
@@ -193,12 +208,15 @@ that can. Two counts panic if they're more than memory could hold. Running out o
   that the range is checked after rounding.
 - Keeping the waits from one look to the next, waking in time for a deadline, that a wait holds up no
   other connection, and that the limit on waits leaves room for other clients.
-- A blank's log line, the other fields of a release's line, and how numbers are written.
+- The log line of a blank or a withdrawal, the other fields of a release's line, and how numbers are
+  written.
 - That SIGTERM and SIGINT tell the owner task to stop, and clients that race with a shutdown or with
   each other.
 - That a hang-up changes nothing, whether the log goes to a file, a pipe or the closed terminal.
 - That a start gets every saved change back, in order, and that a rewrite of the folder keeps every
-  run as it was. They're tried with kills, power failures and a failing disk at each step.
+  run as it was, so that a withdrawn blank stays gone. They're tried with kills, power failures and a
+  failing disk at each step.
+- That a folder from before `WITHDRAW` still opens.
 - Telling `not_saved` from a change in doubt, what's answered while one is in doubt, and recovering
   from a full disk.
 - Finding a folder damaged or in use, the folder's size, the memory that a start needs, and the count
