@@ -138,13 +138,12 @@ of the file system. To restore one, stop the server and replace the whole folder
 finished before you rely on it, and use `RUNS` and `LIST` to see what it has.
 
 ## What's proved
-Apart from rounding, the proofs start at a request that has been parsed, and end at a reply or a log
-line that has yet to be written out as text, except for `LIST`'s. They don't say that a log line
-reaches its reader.
+The proofs are about the runs in a running server's memory. **That your runs come back unchanged
+after a stop, a kill or a power failure is only tested.** So are reading requests and writing out
+replies and log lines, apart from rounding and `LIST`'s line.
 
-**For an intensity** that Stet's decimal library can't read exactly, and splits into a sign, digits
-and an exponent: it's rounded to the nearest millionth, and a tie to the even one, unless it's far
-out of range. One that the library does read exactly is left as it is.
+**An intensity** is rounded to the nearest millionth, and a tie to the even one, unless it's far out
+of range. This trusts Stet's decimal library to read the digits.
 
 **For a run,** whatever scans and withdrawals it's given and in whatever order:
 - A sample is corrected only by the nearest blank at or before its time and the nearest at or after it.
@@ -156,30 +155,31 @@ out of range. One that the library does read exactly is left as it is.
   keeps its raw intensities. Any other is pending, and a closed run has none pending.
 - Each sample is released at most once, and has been by the time the run is closed.
 - A withdrawal removes the last blank, and leaves every other blank, sample and result as it was. No
-  result came from that blank, and later ones only come from the blanks that the run then has.
+  result, earlier or later, comes from the withdrawn blank.
 
-**For each command,** whatever runs the server has, unless an earlier change to its run is in doubt:
+**For each command** that changes a run, unless a failing disk has left an earlier change to that run
+in doubt:
 - It does what it asks to the run that it names, and nothing more: a sample adds no blank, a blank adds
   no sample, and neither closes the run. It leaves every other run alone.
 - A refused command changes nothing.
-- A valid command is only refused if it can't be saved or the memory check fails, which `WITHDRAW`,
-  `CLOSE` and `FORGET` never make. An invalid one is always refused, and never as `not_saved`.
+- A valid command is only refused if saving it fails or memory is short. `WITHDRAW`, `CLOSE` and
+  `FORGET` are never refused for memory. An invalid command is always refused, and never as `not_saved`.
 - `OPEN` needs a free name, `CLOSE` a run, and `FORGET` a closed run. A scan needs an open run and the
   right number of channels, can't be earlier than the last blank, and can't repeat a sample's name or
   a blank's time. A blank can't be more than the run's gap after the last one. A run takes 100,000
   samples and no more.
-- `WITHDRAW` needs an open run and its last blank's time, and that blank can't be the nearest at or
-  after any sample. So a blank that releases nothing can be withdrawn straight away.
+- `WITHDRAW` needs an open run and its last blank's time, and that blank can't have corrected or
+  flagged a sample. So a blank that releases nothing can be withdrawn straight away.
 - No scan is lost or altered, unless it's a blank that's withdrawn, and no released result changes,
   until the run is forgotten. It can't be forgotten while it holds a sample that hasn't been released.
 - The number that `BLANK` or `CLOSE` answers with is how many samples it released.
 
 **For saving,** with `--data`:
-- A change is only answered with `OK`, or given to the log, once Stet's journal has reported that it
-  synced a record which reads back as that command. One that isn't saved leaves the runs as they were.
-- No command that's invalid or short of memory is saved, and none is saved twice for one request.
-- When a start applies a valid command again, it succeeds and does just what the command asks, as it
-  did the first time. Starting logs no blank, withdrawal or release.
+- A change is only answered with `OK`, or logged, once Stet's journal says that it's on the disk, in a
+  form that reads back as the same command. One that isn't saved leaves the runs as they were.
+- A command that's invalid, or refused for memory, is never saved.
+- When a start replays a valid command, it does just what the command asks, however short memory is.
+  Starting logs no blank, withdrawal or release.
 
 **`LIST`'s line** has the run's state, its last blank's time, and each of its samples once, with the
 status that `RESULT` goes by.
@@ -192,12 +192,11 @@ status that `RESULT` goes by.
 - It looks between any two commands, so a `FORGET` can't overtake a request that's already waiting.
 
 **For the log and a shutdown:**
-- Each blank that's taken or withdrawn is handed to the log's code once for that. Each release gets one
-  line, which is a warning if the sample was flagged. A corrected sample's line is given the correction
-  that its result has, for the channels that are logged.
-- Without `--data`, when the task that owns the runs is told to stop, it closes every run, flags each
-  sample that's still held and gives it a log line, and takes no more commands. With `--data`, it
-  skips that closing.
+- Each blank, withdrawal and release is passed to the log once, though the log may still lose lines.
+- A release's line is a warning if the sample was flagged. Otherwise it has the same correction as the
+  sample's result, for the channels that are logged.
+- Without `--data`, a shutdown closes every run, flags and logs each sample that's still held, and
+  takes no more commands. With `--data`, it skips that closing.
 
 The arithmetic of a correction can't panic, and the rest of the server's own code has no index or sum
 that can. Two counts panic if they're more than memory could hold. Running out of memory isn't covered.
@@ -210,15 +209,15 @@ that can. Two counts panic if they're more than memory could hold. Running out o
   other connection, and that the limit on waits leaves room for other clients.
 - The log line of a blank or a withdrawal, the other fields of a release's line, and how numbers are
   written.
-- That SIGTERM and SIGINT tell the owner task to stop, and clients that race with a shutdown or with
-  each other.
+- That SIGTERM and SIGINT begin a shutdown, and clients that race with a shutdown or with each other.
 - That a hang-up changes nothing, whether the log goes to a file, a pipe or the closed terminal.
+- That `--data` turns saving on, and that a working disk then takes every change, and just once.
 - That a start gets every saved change back, in order, and that a rewrite of the folder keeps every
   run as it was, so that a withdrawn blank stays gone. They're tried with kills, power failures and a
   failing disk at each step.
 - That a folder from before `WITHDRAW` still opens.
-- Telling `not_saved` from a change in doubt, what's answered while one is in doubt, and recovering
-  from a full disk.
+- That a change which got `not_saved` doesn't turn up after a restart, when a change counts as in
+  doubt, what's answered meanwhile, and recovering from a full disk.
 - Finding a folder damaged or in use, the folder's size, the memory that a start needs, and the count
   of held samples at a stop.
 - `RUNS`, that `LIST`'s order is the order of arrival, and that a long list is sent whole.
