@@ -40,3 +40,67 @@ Each was seen. README.md or NOTES.md already names all but the fourth.
 6. **A repeated `WITHDRAW` can take the replacement blank.** In `BLANK p 5 1`, `WITHDRAW p 5`,
    `BLANK p 5 2`, `WITHDRAW p 5`, the last gets `OK` and leaves no blank. That can hurt if a script
    retries while someone else sends the good blank.
+
+## 2027-01-07, at 17858e3
+**One bug found.** This review looked where the one above didn't. These were tried on the built server:
+- Failed syncs, writes, reads, truncations and opens, injected with strace, among 180,000 random
+  changes and 2,000 stops and kills. Each reply, and the runs after each restart, matched a separate
+  exact model, and changes were taken again once the faults ended.
+- A disk that takes 20 ms to sync, with other clients during a long batch, and a stop or a kill in it.
+- A server full of samples, at 64 MB to 4 GB and with many widths, and then the blank that they need:
+  after a restart, after bursts of wide scans, results and lists, and among up to 1,500 connections.
+- Limits of 32 to 1,024 open files, 3,000 wide requests sent at once, closed standard streams, other
+  signals, odd and nested folder names, odd spaces and numbers, and a restart with less memory.
+
+Power failures and a disk that really fills still weren't tried.
+
+### The bug
+**On a server that's full of samples, about 1,030 waiting requests lock out the blank that they're
+waiting for, and it stays locked out after they've gone.**
+
+Input, with `STET_MEMORY=3G` and 8,192 intensities of `1` in each scan:
+1. Send `OPEN r 8192` and `BLANK r 0 …`. Send `SAMPLE r s0 1 …`, `SAMPLE r s1 2 …` and so on, until
+   `ERR server_full`. That took 32,178 samples.
+2. Open 1,100 more connections, and send `RESULT r sN 5000` on the Nth. None is refused.
+3. A second later, send `BLANK r 1000000 …` on the first connection.
+4. When the waits have ended, close those 1,100 connections, and send the blank again.
+
+The right answer is `OK 32178` at step 3, with each wait ending in `CORRECTED`, as it does with 900
+waits. README.md says that the limit on waits leaves room "for the blanks that they're waiting for",
+and NOTES.md's rule 6 that a wait holds up no other connection. NOTES.md does let `BLANK` get
+`server_full` a little later than `SAMPLE`, but nothing was stored in between, and by step 4 the runs
+and the clients are just as they were after step 1.
+
+The program gave `ERR server_full` at step 3, and all 1,100 waits ended in `PENDING`. At step 4 it gave
+`ERR server_full` again, every 5 seconds for the 5 minutes that were tried. There's no closed run to
+forget, so without `--data` the way out is `CLOSE r`, which flagged all 32,178 samples as unbracketed.
+With `--data`, the blank was taken after a restart.
+
+At 4 GB, about 1,020 idle connections that had each sent one `RESULT` with a wait of 0 did the same.
+It wasn't seen at 2 GB or less, where there's no room for that many connections, or with 20,000
+connections one after another.
+
+### More gaps for the owner to decide, worst first
+Each was seen.
+
+1. **Sending unanswered changes again, as README.md advises, can bring a withdrawn blank back for
+   good.** Send `OPEN q 1`, `BLANK q 1000 2`, `BLANK q 3000 900`, `WITHDRAW q 3000` and
+   `SAMPLE q a 2500 100` at the start of a longer batch. On a slow disk, a kill half a second later left
+   all five saved and none answered. Sent again, the bad blank gets `OK 1`, the withdrawal gets
+   `ERR blank_in_use`, and `RESULT q a` is `CORRECTED 1000 3000 -575.5`. The server takes it for a new
+   blank at the same time, which the ticket allows. Also, a repeat of any blank but the last gets
+   `too_early`, which README.md doesn't list among the signs that a change had arrived.
+2. **A script that sends a batch and closes without reading loses most of it.** Of 2,000 short samples,
+   323 were taken, with or without `--data`. None of them had been seen to get `OK`. All were taken if
+   the script closed only its sending side and read the replies, and so were batches of 50.
+3. **A start with too little memory says that it's listening, and then answers nothing.** With 300 MB
+   of runs saved and `STET_MEMORY=320M` or `256M`, `RUNS`, `CLOSE` and `FORGET` each got no reply in 8
+   seconds, and the log said that tasks were being stopped. At 384M they worked. README.md asks for
+   "the memory that it had before", but a server that exited with 1 would be easier to notice.
+4. **Forgotten runs can fill the disk.** After the only run was forgotten, its 281 MB stayed through
+   restarts. With runs of 6 MB then sent and forgotten in turn, the folder grew to 506 MB before it
+   shrank. That's README.md's rule, but a disk that fills first is left as in gap 3 above, with almost
+   nothing on it that's kept.
+5. **A second Ctrl-C ends the server before it logs the held samples.** Without `--data`, they then
+   leave no trace. It happened 0.2 seconds after the first with a request waiting, and a second after
+   it with a line half sent. That looks like the server library's way of stopping.
