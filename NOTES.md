@@ -1,15 +1,7 @@
 # Notes
 
 ## Open questions about the spec
-- Should a blank be withdrawn once a released result rests on it? The ticket says that `WITHDRAW`
-  gets `OK` for any last blank, but that clashes with older rules, so in two cases it gets the new
-  `ERR blank_in_use`, and the run has to keep the blank or be sent again as a new run:
-  - The blank has corrected a sample. Either that result would change, against rules 3 and 4, or a
-    withdrawn blank would go on playing a part in it, against rule 14. So a contaminated blank can't
-    be taken back if samples were waiting for it. Allowing that needs a way to recall a result.
-  - It's the run's only blank, and has flagged a sample from before it. New blanks could then come on
-    both sides of that sample, which could neither stay flagged (rule 5) nor be corrected (rule 3).
-    Allowing that needs an exception to rule 5, or refusing those new blanks.
+None.
 
 ## Rules that must always hold
 1. My sample is corrected only by the nearest blank before it and the nearest blank after it.
@@ -52,6 +44,8 @@
 - Samples may arrive out of order, as long as none is earlier than the last blank. A blank releases
   the held samples up to its own time, and later ones stay held.
 - A sample with the same time as a blank is bracketed by that blank alone, whichever arrives first.
+- A blank gets `blank_in_use` both if it has corrected a sample, and if it's the run's only blank and
+  has flagged one from before it.
 - A withdrawal that's wrong in several ways gets the first of `run_closed`, `no_such_blank` and
   `blank_in_use`.
 - A sample that's sent again gets `sample_exists`, whatever its contents, and the first one stands.
