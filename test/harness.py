@@ -3,12 +3,17 @@
 import itertools
 import os
 import select
+import shutil
 import socket
+import subprocess
 import time
+from contextlib import contextmanager
+from pathlib import Path
 
 PORT = int(os.environ["PORT"])
 MAX_CHANNELS, MAX_SAMPLES, MAX_TIME, MAX_MILLIONTHS = 8192, 100_000, 10**15, 10**18
 MAX_LINE = 256 << 10
+DATA = Path("data")
 
 
 class Client:
@@ -50,6 +55,31 @@ class Client:
 
     def has_reply(self):
         return bool(select.select([self.socket], [], [], 0)[0])
+
+
+def command(port=PORT, has_data=True):
+    data = ["--data", DATA] if has_data else []
+    return [os.environ["PROGRAM"], "--listen", f"127.0.0.1:{port}", *data]
+
+
+# Yields the process and a client, and then kills the process.
+@contextmanager
+def server(memory="1G", is_new=False, has_data=True, log=None, while_loading=lambda process: None):
+    if is_new:
+        shutil.rmtree(DATA, ignore_errors=True)
+    environment = {**os.environ, "STET_MEMORY": memory}
+    with open("log", "w" if is_new else "a") as file:
+        process = subprocess.Popen(
+            command(has_data=has_data), env=environment, stdout=subprocess.PIPE, stderr=log or file
+        )
+    try:
+        while_loading(process)
+        assert process.stdout.readline().startswith(b"listening on")
+        with Client() as client:
+            yield process, client
+    finally:
+        process.kill()
+        process.wait()
 
 
 def count_logged(text):

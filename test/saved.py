@@ -2,7 +2,6 @@
 # Checks --data on the built server for what a simulation can't show: real files and kills, the
 # largest sizes and a full memory.
 import itertools
-import os
 import random
 import resource
 import shutil
@@ -10,37 +9,12 @@ import signal
 import subprocess
 import time
 from concurrent.futures import ThreadPoolExecutor
-from contextlib import contextmanager
 from pathlib import Path
 
-from harness import MAX_CHANNELS, MAX_SAMPLES, PORT, Client, count_logged, fill, run_checks
+from harness import DATA, MAX_CHANNELS, MAX_SAMPLES, PORT
+from harness import Client, command, count_logged, fill, run_checks, server
 
-DATA = Path("data")
 WIDEST = " -999999999999.999999" * MAX_CHANNELS
-
-
-def command(port=PORT):
-    return [os.environ["PROGRAM"], "--listen", f"127.0.0.1:{port}", "--data", DATA]
-
-
-# Yields the process and a client, and then kills the process.
-@contextmanager
-def server(memory="1G", is_new=False, log=None, while_loading=lambda process: None):
-    if is_new:
-        shutil.rmtree(DATA, ignore_errors=True)
-    environment = {**os.environ, "STET_MEMORY": memory}
-    with open("log", "w" if is_new else "a") as file:
-        process = subprocess.Popen(
-            command(), env=environment, stdout=subprocess.PIPE, stderr=log or file
-        )
-    try:
-        while_loading(process)
-        assert process.stdout.readline().startswith(b"listening on")
-        with Client() as client:
-            yield process, client
-    finally:
-        process.kill()
-        process.wait()
 
 
 def peak_memory(process):
