@@ -1161,3 +1161,38 @@ test "the model knows nothing of restarts, and the replies and log still agree w
     }
   })
 }
+
+type Sender = reads | leaves | stays_without_reading
+
+test "a batch does what the model says, whether or not its replies are read" (
+  seed: u64,
+  sender: Sender,
+) {
+  with_server(() => {
+    hold_sample()
+    values = " 123456789.123456".repeat(1_000)
+    expect send("instrument", "OPEN wide 1000\nSAMPLE wide s 0{values}\nCLOSE wide")
+      == "OK\nOK\nOK 1"
+
+    // The wait lets the sender stop reading first, and the wide results fill its socket.
+    var rng = random.new(seed), lab = Model()
+    Script { lines, log, .. } = random_script(edit rng, edit lab, 1 + rng.below(100))
+    var batch = lines
+    for _ in 0..20 { batch.insert(rng.below(batch.size), "RESULT wide s") }
+    since = checkpoint()
+    expect send("script", "RESULT r s 5000\n{batch.join("\n")}") == ""
+    if sender is :leaves { close("script") }
+    wait(3s)
+    expect since.log_lines() == []
+
+    if sender is :reads { _ = write_bytes("script", "", 5s) } else { wait(2m) }
+    expect scan_lines(since) == log
+    expect since.log_lines()
+        .count(line => line.starts_with(`warn: connection lost client="127.0.0.1`))
+      == if sender is :reads { 0 } else { 1 }
+    if sender is :stays_without_reading { expect write_bytes("script", "", 1s).is_closed() }
+    for run in run_names {
+      expect replies_to(["LIST {run}"]) == [lab.take_step(run, :list).reply]
+    }
+  })
+}

@@ -1,9 +1,15 @@
 #!/usr/bin/env python3
 # Checks batches on the built server for what a simulation can't show: what real sockets do when a
 # client leaves without reading its replies.
+import random
+import signal
+import socket
+import struct
 import time
 
 from harness import MAX_SAMPLES, Client, count_logged, run_checks, server
+
+MAX_BATCH = 64 << 10
 
 
 def samples(run, count):
@@ -75,8 +81,70 @@ def a_longer_batch_skips_nothing_and_is_whole_if_its_replies_are_read():
             assert count_logged("warn: ") == 1
 
 
+# Returns exactly `size` bytes of requests for the run ?, the last of which may be cut short.
+def random_batch(rng, size):
+    text, now = "OPEN ? 1\n", 0
+    while len(text) < size:
+        now += 1
+        kinds = {
+            f"SAMPLE ? s{now} {now} {rng.randrange(999)}": 900,
+            f"BLANK ? {now} {rng.randrange(99)}": 30,
+            f"BLANK ? {now} 1\nBLANK ? {now + 1} 900\nWITHDRAW ? {now + 1}": 10,
+            f"RESULT ? s{rng.randint(1, now)} 0": 30,
+            f"RESULT ? s{now - 1} 5": 3,
+            rng.choice(["", "LIST ?", "SAMPLE ? bad/name 0 0", "RESULT wide s"]): 10,
+            "HELLO": 0.1,
+        }
+        text += rng.choices(list(kinds), kinds.values())[0] + rng.choice(["\n", "\r\n"])
+    return text[:size]
+
+
+def state_of(client, run):
+    listed = client.ask(f"LIST {run}")
+    names = [word.split(":")[0] for word in listed.split()[3:]]
+    return [listed, *client.ask_all(f"RESULT {run} {name} 0" for name in names)]
+
+
+def however_its_sender_leaves_a_batch_does_what_it_would_have():
+    for seed in range(60):
+        rng = random.Random(seed)
+        batch = random_batch(rng, rng.choice([MAX_BATCH, rng.randint(20, MAX_BATCH), 5000]))
+        with server(is_new=True, has_data=seed % 10 == 0) as (process, client):
+            wide = ["OPEN wide 5000", "SAMPLE wide s 0" + " 123456789.123456" * 5000, "CLOSE wide"]
+            assert client.ask_all(wide) == ["OK", "OK", "OK 1"]
+            with Client() as reader:
+                reader.socket.sendall(batch.replace("?", "a").encode())
+                reader.socket.shutdown(socket.SHUT_WR)
+                reader.replies.read()
+
+            with Client() as script:
+                warning = warning_about(script)
+                before = rng.choice(["nothing", "unread reply", "wait", "reset"])
+                if before == "unread reply":
+                    script.send("RUNS")
+                    script.socket.recv(1)
+                if before == "wait":
+                    script.send("OPEN held 1", "SAMPLE held s 0 0", "RESULT held s 100")
+                    script.socket.recv(1)
+                if before == "reset":
+                    script.ask("RUNS")
+                    linger = struct.pack("ii", 1, 0)
+                    script.socket.setsockopt(socket.SOL_SOCKET, socket.SO_LINGER, linger)
+
+                # A server that's busy only finds the batch once its sender has gone.
+                if rng.randrange(2):
+                    process.send_signal(signal.SIGSTOP)
+                script.socket.sendall(batch.replace("?", "b").encode())
+            process.send_signal(signal.SIGCONT)
+
+            wait_for_log(warning)
+            assert state_of(client, "b") == state_of(client, "a"), seed
+            assert count_logged("connection lost") == 1, seed
+
+
 run_checks(
     a_batch_is_carried_out_though_its_sender_has_gone,
     an_unknown_command_still_ends_such_a_batch,
     a_longer_batch_skips_nothing_and_is_whole_if_its_replies_are_read,
+    however_its_sender_leaves_a_batch_does_what_it_would_have,
 )
