@@ -26,6 +26,8 @@ None.
 13. `LIST` names each of my run's samples once, and agrees with `RESULT` about it.
 14. A blank that I've withdrawn plays no part in any correction, even after a restart or a crash.
 15. Withdrawing a blank loses no sample, and no other blank.
+16. No line of a batch that reached the server whole, up to 64 KB, is dropped because I didn't read
+    its replies.
 
 ## Other rules
 - A blank's drift is its own reading, and is subtracted, channel by channel.
@@ -59,7 +61,8 @@ None.
 - Commands are in upper case. A line ends in LF or CR LF, and an empty one gets no reply. A line
   that isn't UTF-8 is an `unknown_command`.
 - A connection is closed after a day of silence, or if one line takes over 30 seconds to arrive, or
-  if its client leaves replies unread until the server has been unable to send for a minute.
+  if its client leaves replies unread until the server has been unable to send for a minute. Such a
+  client counts as gone, so the lines that had arrived from it are then carried out.
 - The log has a line for each blank, correction and flag, with the first 32 channels and then `...`
   if there are more. It has one for each withdrawal too, with the run and the time.
 - When memory is short, `OPEN` and `SAMPLE` get `server_full`, and a little later so does `BLANK`.

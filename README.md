@@ -84,6 +84,14 @@ A refused request changes nothing, and gets `ERR`, a code and an explanation. sr
 the codes. The connection closes after `unknown_command`, and after two more: `too_long`, for a line
 over 256 KiB, and `busy`, when there's no room for the connection.
 
+**Scripts should read their replies,** since nothing else says what was taken. If a batch of up to
+64 KB (65,536 bytes) arrives in one go, every whole line of it is carried out, in order, even if its
+sender has gone. `unknown_command` still ends it, a wait still holds up the lines after it, and a
+stop or a kill still cuts it short. Nothing can be promised for lines that hadn't arrived, so a longer
+batch whose replies aren't read may lose its end. When a connection is reset or its replies can't be
+sent, the log gets one warning, such as `connection lost client="10.0.0.7:51234"`, after the last of
+its lines. It has no warning for a client that closes before a reset can get back from it.
+
 A name is 1 to 64 ASCII letters, digits, dots, dashes or underscores. A time is a whole number of
 milliseconds from 0 to 10^15, counted from any origin, such as 1970 or the start of the run. A run
 has up to 8,192 channels and 100,000 samples.
@@ -205,6 +213,7 @@ that can. Two counts panic if they're more than memory could hold. Running out o
 - Reading requests and writing replies, getting each reply to its connection, and which code a refused
   command gets. That includes which words count as numbers, how the library reads or splits them, and
   that the range is checked after rounding.
+- That a batch is carried out though its replies aren't read, and the warning about its connection.
 - Keeping the waits from one look to the next, waking in time for a deadline, that a wait holds up no
   other connection, and that the limit on waits leaves room for other clients.
 - The log line of a blank or a withdrawal, the other fields of a release's line, and how numbers are
@@ -224,7 +233,7 @@ that can. Two counts panic if they're more than memory could hold. Running out o
 - When memory counts as short, and the limits on lines, connections and silence.
 
 A run, and the whole server's replies and log, are also compared with plain models, and the built
-server with exact fractions at the largest sizes.
+server with exact fractions at the largest sizes. `slow/run.sh` runs the checks that take minutes.
 
 ## What's checked at run time
 Each name, time, intensity, number of channels, gap and wait is checked against its limits as it's

@@ -2,14 +2,13 @@
 import logging
 import net
 import semaphore
+import sockets
 import tasks
-import server/listener
+import server/listener { Connection }
+import ./client { Client, max_line_size }
 import ./lab { Listing, Reply }
 import ./owner { Request }
 import ./protocol
-
-// The most channels take 217 KiB when each is a float printed in full, as by "%.18e".
-const max_line_size = 256 << 10
 
 pub const options: listener.Options = listener.Options {
   idle_timeout: 24h,  // An instrument may stay connected between scans, and overnight.
@@ -28,14 +27,39 @@ pub fn max_waiters() -> Size { options.effective_max_connections() * 3 / 4 }
 // When memory is short, long lists are written and sent one at a time.
 pub shared port ListTurns = semaphore.Semaphore
 
-pub fn handle_connection(edit connection: listener.Connection) {
+// It's logged as it's dropped, even if a limit stops the connection's task.
+unique type LossWarning { address: Text } cleanup warn_of_loss(address)
+
+fn warn_of_loss(address: Str) { logging.warn("connection lost", [("client", "{address}")]) }
+
+pub fn handle_connection(edit connection: Connection) {
+  // A reply that can't be sent mustn't drop the lines behind it, and only a Client sees to that.
+  claim never uses Connection.send except [Client.send]
+  claim never uses Connection.flush except [Client.flush, Client.send, Client.read_line]
+
+  // A socket that has been reset no longer knows its address.
+  address = Sockets.peer_address(connection.socket)?.text() else "unknown"
+  warning = LossWarning { address }
+
+  var client = Client()
+  answer_lines(edit client, edit connection) catch reason {
+    if reason is :aborted or client.is_lost(connection) { fail listener.EndReason.aborted }
+    warning.cancel_cleanup()
+    fail reason
+  }
+
+  client.flush(edit connection)
+  if client.is_lost(connection) { fail listener.EndReason.aborted }
+  warning.cancel_cleanup()
+}
+
+fn answer_lines(edit client: Client, edit connection: Connection) {
   loop {
-    connection.mark_idle()  // A shutdown doesn't wait for a connection that is between requests.
-    line = connection.read_line(max_line_size)
+    line = client.read_line(edit connection)
     if line.trim().is_empty() { continue }
 
     request = protocol.parse(line) catch refusal {
-      connection.send(protocol.format(:refused(refusal)))
+      client.send(edit connection, protocol.format(:refused(refusal)))
 
       // The client may be speaking another protocol, so its later lines mustn't run as commands.
       if refusal is :unknown_command { return }
@@ -43,10 +67,10 @@ pub fn handle_connection(edit connection: listener.Connection) {
     }
 
     // The replies to the client's earlier lines mustn't be held back while this one waits.
-    if request is :result(_, _, wait) and wait > 0s { connection.flush() }
+    if request is :result(_, _, wait) and wait > 0s { client.flush(edit connection) }
     was_answered = match take request {
-      :list(wanted) => send_list(edit connection, wanted)
-      other => send_reply(edit connection, ask(other))
+      :list(wanted) => send_list(edit client, edit connection, wanted)
+      other => send_reply(edit client, edit connection, ask(other))
     }
 
     // Returning still sends the replies to the earlier lines, which failing wouldn't.
@@ -54,13 +78,13 @@ pub fn handle_connection(edit connection: listener.Connection) {
   }
 }
 
-fn send_list(edit connection: listener.Connection, wanted: Listing) -> Bool {
+fn send_list(edit client: Client, edit connection: Connection, wanted: Listing) -> Bool {
   reply = ask(:list(wanted))
-  if reply is not :refused(:server_full) { return send_reply(edit connection, reply) }
+  if reply is not :refused(:server_full) { return send_reply(edit client, edit connection, reply) }
 
-  connection.flush()
+  client.flush(edit connection)
   semaphore.with_permit(ListTurns, () => {
-    send_reply(edit connection, ask(:list_in_turn(wanted)))
+    send_reply(edit client, edit connection, ask(:list_in_turn(wanted)))
   }) catch tasks.CancelReason(_) {
     fail listener.EndReason.aborted
   }
@@ -75,11 +99,12 @@ fn ask(take request: Request) -> Reply {
 }
 
 // Returns false if there's no reply to send.
-fn send_reply(edit connection: listener.Connection, reply: Reply) -> Bool {
+fn send_reply(edit client: Client, edit connection: Connection, reply: Reply) -> Bool {
   match reply {
     :in_doubt => return false
-    :listed(line) => connection.send(line.value)  // A copy might not fit in a connection's memory.
-    else => connection.send(protocol.format(reply))
+    // A copy might not fit in a connection's memory.
+    :listed(line) => client.send(edit connection, line.value)
+    else => client.send(edit connection, protocol.format(reply))
   }
 
   true

@@ -1,13 +1,14 @@
 #!/usr/bin/env python3
 # Checks batches on the built server for what a simulation can't show: what real sockets do when a
 # client leaves without reading its replies.
+import errno
 import random
 import signal
 import socket
 import struct
 import time
 
-from harness import MAX_SAMPLES, Client, count_logged, run_checks, server
+from harness import IS_SLOW, MAX_SAMPLES, Client, count_logged, run_checks, server
 
 MAX_BATCH = 64 << 10
 
@@ -61,7 +62,9 @@ def an_unknown_command_still_ends_such_a_batch():
     for has_data in (True, False):
         with server(is_new=True, has_data=has_data) as (_, client):
             blanks = ["BLANK u 0 900", "WITHDRAW u 0", "BLANK u 0 2"]
-            wait_for_log(send_and_close("OPEN u 1", *blanks, *samples("u", 1000), "HELLO", "CLOSE u"))
+            send_and_close("OPEN u 1", *blanks, *samples("u", 1000), "HELLO", "CLOSE u")
+            wait_for_reply(client, "LIST u", "LIST open 0" + entries(1000, "held"))
+            time.sleep(0.2)
             client.expect("LIST u", "LIST open 0" + entries(1000, "held"))
             client.expect("BLANK u 2000 4", "OK 1000")
             client.expect("RESULT u s1000", "CORRECTED 0 2000 97")
@@ -69,16 +72,30 @@ def an_unknown_command_still_ends_such_a_batch():
 
 def a_longer_batch_skips_nothing_and_is_whole_if_its_replies_are_read():
     for has_data in (True, False):
+        count = MAX_SAMPLES if IS_SLOW or not has_data else 10_000
         with server(is_new=True, has_data=has_data) as (_, client):
-            wait_for_log(send_and_close("OPEN v 1", *samples("v", MAX_SAMPLES)))
+            wait_for_log(send_and_close("OPEN v 1", *samples("v", count)))
             listed = client.ask("LIST v")
             assert listed == "LIST open -" + entries(listed.count(":"), "held")
 
             with Client() as script:
-                assert set(script.ask_all(["OPEN w 1", *samples("w", MAX_SAMPLES)])) == {"OK"}
-            client.expect("LIST w", "LIST open -" + entries(MAX_SAMPLES, "held"))
+                assert set(script.ask_all(["OPEN w 1", *samples("w", count)])) == {"OK"}
+            client.expect("LIST w", "LIST open -" + entries(count, "held"))
             time.sleep(0.2)
             assert count_logged("warn: ") == 1
+
+
+def a_client_that_stays_without_reading_is_cut_off_and_loses_no_line():
+    with server(is_new=True) as (_, client), Client() as script:
+        wide = ["OPEN wide 5000", "SAMPLE wide s 0" + " 123456789.123456" * 5000, "CLOSE wide"]
+        assert client.ask_all(wide) == ["OK", "OK", "OK 1"]
+        blanks = ["BLANK r 0 900", "WITHDRAW r 0"]
+        script.send(*["RESULT wide s"] * 200, "OPEN r 1", *blanks, *samples("r", 2500))
+        time.sleep(50)
+        client.expect("RUNS", "RUNS wide")
+        wait_for_log(warning_about(script))
+        client.expect("LIST r", "LIST open -" + entries(2500, "held"))
+        assert script.socket.getsockopt(socket.SOL_SOCKET, socket.SO_ERROR) == errno.ECONNRESET
 
 
 # Returns exactly `size` bytes of requests for the run ?, the last of which may be cut short.
@@ -106,7 +123,7 @@ def state_of(client, run):
 
 
 def however_its_sender_leaves_a_batch_does_what_it_would_have():
-    for seed in range(60):
+    for seed in range(100 if IS_SLOW else 30):
         rng = random.Random(seed)
         batch = random_batch(rng, rng.choice([MAX_BATCH, rng.randint(20, MAX_BATCH), 5000]))
         with server(is_new=True, has_data=seed % 10 == 0) as (process, client):
@@ -131,8 +148,9 @@ def however_its_sender_leaves_a_batch_does_what_it_would_have():
                     linger = struct.pack("ii", 1, 0)
                     script.socket.setsockopt(socket.SOL_SOCKET, socket.SO_LINGER, linger)
 
-                # A server that's busy only finds the batch once its sender has gone.
-                if rng.randrange(2):
+                # A server that's busy only finds the batch once its sender has gone. Otherwise HELLO
+                # could end the connection before it's reset, and there'd be nothing to warn of.
+                if rng.randrange(2) or "HELLO" in batch:
                     process.send_signal(signal.SIGSTOP)
                 script.socket.sendall(batch.replace("?", "b").encode())
             process.send_signal(signal.SIGCONT)
@@ -148,3 +166,5 @@ run_checks(
     a_longer_batch_skips_nothing_and_is_whole_if_its_replies_are_read,
     however_its_sender_leaves_a_batch_does_what_it_would_have,
 )
+if IS_SLOW:
+    run_checks(a_client_that_stays_without_reading_is_cut_off_and_loses_no_line)

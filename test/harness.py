@@ -14,6 +14,7 @@ PORT = int(os.environ["PORT"])
 MAX_CHANNELS, MAX_SAMPLES, MAX_TIME, MAX_MILLIONTHS = 8192, 100_000, 10**15, 10**18
 MAX_LINE = 256 << 10
 DATA = Path("data")
+IS_SLOW = "SLOW" in os.environ  # slow/run.sh sets this, for the checks that take minutes.
 
 
 class Client:
