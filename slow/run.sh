@@ -9,3 +9,4 @@ folder=$(mktemp -d)
 trap 'rm -rf "$folder"' EXIT
 cd "$folder"
 "$tests/batches.py"
+"$tests/crowds.py"
