@@ -1,6 +1,7 @@
 // These tests run the real main on a simulated network and clock, so a wait takes no time and a
 // race can be repeated.
 import random
+import runtime
 import tasks
 import server/scenarios {
   checkpoint, close, kill, power_loss, send_sigterm, set_disk_fault, start, wait, write_bytes,
@@ -277,6 +278,21 @@ test "a shutdown doesn't wait for an idle client" {
     send_sigterm()
     expect since.exit_codes() == [0]
     expect checkpoint().at - since.at < 1000
+  })
+}
+
+test "memory that the runs didn't take is never taken from their blanks, whose room has an end" {
+  with_server(() => {
+    values = " 1".repeat(8_192)
+    expect send("instrument", "OPEN r 8192\nSAMPLE r s 0{values}") == "OK\nOK"
+    runtime.simulate_memory_shortage(true)
+    expect send("instrument", "SAMPLE r t 0{values}").starts_with("ERR server_full ")
+    expect send("instrument", "BLANK r 0{values}") == "OK 1"
+
+    var taken = 1
+    while taken <= 128 and send("instrument", "BLANK r {taken}{values}") == "OK 0" { taken += 1 }
+    expect 100 <= taken <= 128
+    expect send("instrument", "BLANK r 200{values}").starts_with("ERR server_full ")
   })
 }
 
