@@ -28,6 +28,7 @@ None.
 15. Withdrawing a blank loses no sample, and no other blank.
 16. No line of a batch that reached the server whole, up to 64 KB, is dropped because I didn't read
     its replies.
+17. Connections, waiting or gone, never use up the memory that's kept for blanks.
 
 ## Other rules
 - A blank's drift is its own reading, and is subtracted, channel by channel.

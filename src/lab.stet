@@ -5,6 +5,7 @@ import bytes { Bytes }
 import server/config
 import ./folder { Folder }
 import ./listing
+import ./memory { BlankRoom }
 import ./refusal { Refusal }
 import ./run {
   Outcome, Run, adds_blank, adds_sample, closes, keeps_blanks, keeps_history, lists_releases,
@@ -15,10 +16,6 @@ import ./scan { ChannelCount, Gap, Name, Scan, Time }
 
 // This bounds how long one blank or close can keep the other connections waiting.
 const max_samples = 100_000
-
-// Blanks may use this much more memory than samples, so that what's held can still be corrected
-// once the server has stopped taking samples.
-const memory_kept_for_blanks = 8 << 20
 
 // A list of up to this many bytes fits in the memory that's allowed for its connection.
 const max_short_list_size = 64 << 10
@@ -46,7 +43,7 @@ pub type Reply =
 
 spec fn Reply.is_taken(self) -> Bool { self is not :refused(_) | :in_doubt }
 
-pub type Lab { runs: Map<Name, Run> = Map() }
+pub type Lab { runs: Map<Name, Run> = Map(), blank_room: BlankRoom = BlankRoom() }
   // Whatever is done to the lab, a run keeps its history until it's closed and forgotten.
   // `run_to_edit` only lends a run to another method, which then has to prove this.
   claim every method except [run_to_edit] {
@@ -54,6 +51,9 @@ pub type Lab { runs: Map<Name, Run> = Map() }
       if @runs.get(name) is some(now) { keeps_history(was, now) } else { was.is_closed }
     }
   }
+
+  // Only a command can use up the room for blanks.
+  claim every method except [run_to_edit, handle] { @blank_room.bytes >= old @blank_room.bytes }
 
   // Only a command can take a blank away, and `carries_out` says which.
   claim every method except [run_to_edit, handle, restore, apply_and_log, apply] {
@@ -66,6 +66,12 @@ pub fn Lab.new() -> Lab {
   claim result.runs.is_empty()
 
   Lab {}
+}
+
+pub fn Lab.top_up_blank_room(edit self) {
+  claim identical(@runs, old @runs)
+
+  @blank_room.top_up()
 }
 
 pub fn Lab.result(self, name: Name, sample: Name) -> Reply {
@@ -90,7 +96,7 @@ pub fn Lab.has_room_to_list(self, wanted: Listing) -> Bool {
     :samples(name) => listing.samples_size(@runs.get(name) else return true)
   }
 
-  size <= max_short_list_size or config.has_memory_for_growth(memory_kept_for_blanks + 3 * size)
+  size <= max_short_list_size or config.has_memory_for_growth(memory.kept_for_blanks + 3 * size)
 }
 
 pub fn Lab.list(self, wanted: Listing) -> Reply {
@@ -149,6 +155,13 @@ pub fn Lab.handle(edit self, take command: Command, edit folder: Folder?) -> Rep
     config.has_memory_for_growth never called
   }
 
+  // Nor does a blank that fits in the room that's kept for it, which nothing but a blank uses up.
+  claim if old command is :blank(_, scan) and (old @blank_room).fits(scan) {
+    config.has_memory_for_growth never called
+  }
+
+  claim (old command is :blank(_, _) and result.is_taken()) or @blank_room == old @blank_room
+
   // The log is given just the samples that this releases, and a reply's count is how many they are.
   claim run_log.releases.calls.size
     == if not result.is_taken() or old command is :open(_, _, _) | :forget(_) | :withdraw(_, _) {
@@ -193,7 +206,11 @@ pub fn Lab.handle(edit self, take command: Command, edit folder: Folder?) -> Rep
     }
   }
 
-  if command is :blank(name, scan) { run_log.blank(name, scan) }
+  if command is :blank(name, scan) {
+    @blank_room.spend(scan)
+    run_log.blank(name, scan)
+  }
+
   if command is :withdraw(name, time) { run_log.withdrawal(name, time) }
   @apply_and_log(command)
 }
@@ -296,7 +313,7 @@ fn Lab.check(self, command: Command) {
 
   if command is :open(name, _, _) {
     if @runs.has(name) { fail Refusal.run_exists }
-    return check_memory(memory_kept_for_blanks)
+    return check_memory(memory.kept_for_blanks)
   }
 
   run = @runs.get(command.target()) else fail Refusal.no_such_run
@@ -304,13 +321,13 @@ fn Lab.check(self, command: Command) {
     :sample(_, sample, scan) => {
       if not run.samples.has(sample) {
         if run.samples.size >= max_samples { fail Refusal.run_full }
-        check_memory(memory_kept_for_blanks)
+        check_memory(memory.kept_for_blanks)
       }
 
       run.check_sample(sample, scan)
     }
     :blank(_, scan) => {
-      check_memory(0)
+      if not @blank_room.fits(scan) { check_memory(0) }
       run.check_blank(scan)
     }
     :withdraw(_, time) => run.check_withdrawal(time)

@@ -61,6 +61,7 @@ pub fn serve(max_waiters: Size, edit lab: Lab, edit folder: Folder?) {
   while not tasks.is_canceled() {
     invariant (folder is none) == (old folder is none)
 
+    lab.top_up_blank_room()
     call = tasks.limit_waits(time_to_next_check(waiters), () => mailbox.receive(Requests))
     if take call is some((ticket, request)) {
       is_unanswerable = is_in_doubt(request, lab, edit folder)

@@ -99,15 +99,23 @@ fn ask(take request: Request) -> Reply {
 }
 
 // Returns false if there's no reply to send.
-fn send_reply(edit client: Client, edit connection: Connection, reply: Reply) -> Bool {
-  match reply {
+fn send_reply(edit client: Client, edit connection: Connection, take reply: Reply) -> Bool {
+  match take reply {
     :in_doubt => return false
     // A copy might not fit in a connection's memory.
     :listed(line) => client.send(edit connection, line.value)
-    else => client.send(edit connection, protocol.format(reply))
+    other => client.send(edit connection, compact_line(other))
   }
 
   true
+}
+
+// A connection holds this for as long as its client doesn't read. If many held more, memory could
+// run so short that the connection which brings a blank would be stopped.
+fn compact_line(take reply: Reply) -> Text {
+  var line = protocol.format(reply)
+  line.shrink_to_fit()
+  line
 }
 
 // The listener calls this whenever a connection ends, unless handle_connection returned normally.
