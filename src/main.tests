@@ -1039,6 +1039,43 @@ test "of the clients that withdraw the same blank at once, one succeeds" {
   })
 }
 
+// Sends a batch to a server with a slow disk, and kills that after `time`. Returns how many replies
+// had been sent, once the server has started again.
+fn kill_during(lines: [Text], time: Duration) -> Size {
+  set_disk_fault(:slow(20ms))
+  early = scenarios.write_bytes_until("client", "{lines.join("\n")}\n", time, _ => false)
+  kill()
+  late = write_bytes("client", "", 10ms)
+  set_disk_fault(:ok)
+  close("client")
+  start([])
+  concat([early.bytes(), late.bytes()]).count(byte => byte == '\n')
+}
+
+test "sending a killed batch again doesn't bring back the blank that it withdrew" {
+  time = 10ms * each(1..20)
+  with_saving_server(() => {
+    var lines: List<Text> = [
+      "OPEN q 1",
+      "BLANK q 1000 2",
+      "BLANK q 3000 900",
+      "WITHDRAW q 3000",
+      "SAMPLE q a 2500 100",
+    ]
+    for n in 4000..4050 { lines.push("SAMPLE q s{n} {n} 1") }
+
+    answered = kill_during(lines, time)
+    expect answered >= 4 or not send("script", "LIST q").contains(" a:")
+    _ = replies_to(lines[answered..])
+    expect_replies([
+      ("RESULT q a 0", "PENDING"),
+      ("BLANK q 3000 6", "OK 1"),
+      ("RESULT q a", "CORRECTED 1000 3000 95"),
+      ("WITHDRAW q 3000", "ERR blank_in_use"),
+    ])
+  })
+}
+
 // ## When the folder is wrong
 
 const journal_files: List<Text> = ["lab/data/runs.0", "lab/data/runs.1"]

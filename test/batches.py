@@ -7,6 +7,7 @@ import signal
 import socket
 import struct
 import time
+from contextlib import suppress
 
 from harness import IS_SLOW, MAX_SAMPLES, Client, count_logged, run_checks, server
 
@@ -98,6 +99,28 @@ def a_client_that_stays_without_reading_is_cut_off_and_loses_no_line():
         assert script.socket.getsockopt(socket.SOL_SOCKET, socket.SO_ERROR) == errno.ECONNRESET
 
 
+def sending_a_killed_batch_again_brings_back_no_withdrawn_blank():
+    lines = ["OPEN q 1", "BLANK q 1000 2", "BLANK q 3000 900", "WITHDRAW q 3000"]
+    lines += ["SAMPLE q a 2500 100", *(f"SAMPLE q s{n} {n} 1" for n in range(4000, 6000))]
+    for delay in (0, 0.0005, 0.001, 0.002, 0.005, 0.01, 0.1):
+        answered = 0
+        with server(is_new=True) as (process, client):
+            client.send(*lines)
+            time.sleep(delay)
+            process.kill()
+            with suppress(ConnectionError):
+                while client.receive():
+                    answered += 1
+
+        with server() as (_, client):
+            assert answered >= 4 or " a:" not in client.ask("LIST q"), (delay, answered)
+            client.ask_all(lines[answered:])
+            client.expect("RESULT q a 0", "PENDING")
+            client.expect("BLANK q 3000 6", "OK 1")
+            client.expect("RESULT q a", "CORRECTED 1000 3000 95")
+            assert client.ask("WITHDRAW q 3000").startswith("ERR blank_in_use ")
+
+
 # Returns exactly `size` bytes of requests for the run ?, the last of which may be cut short.
 def random_batch(rng, size):
     text, now = "OPEN ? 1\n", 0
@@ -164,6 +187,7 @@ run_checks(
     a_batch_is_carried_out_though_its_sender_has_gone,
     an_unknown_command_still_ends_such_a_batch,
     a_longer_batch_skips_nothing_and_is_whole_if_its_replies_are_read,
+    sending_a_killed_batch_again_brings_back_no_withdrawn_blank,
     however_its_sender_leaves_a_batch_does_what_it_would_have,
 )
 if IS_SLOW:
