@@ -1076,6 +1076,42 @@ test "sending a killed batch again doesn't bring back the blank that it withdrew
   })
 }
 
+// Returns valid lines for the run ?. A blank of 900 is always withdrawn, and its time is often
+// reused.
+fn batch_with_mistakes(edit rng: random.Rng) -> List<Text> {
+  var lines: List<Text> = ["OPEN ? 1", "BLANK ? 0 0"]
+  for time in 10..=100 by 10 {
+    mistakes = rng.below(3)
+    for n in 0..mistakes { lines.push("BLANK ? {time + n} 900") }
+    for n in reverse 0..mistakes { lines.push("WITHDRAW ? {time + n}") }
+    if rng.below(2) == 0 { lines.push("SAMPLE ? s{time} {time - 5} 100") }
+    lines.push("BLANK ? {time + rng.below(3)} {rng.below(9)}")
+  }
+
+  lines
+}
+
+test "whenever a batch is killed, sending its unanswered lines again does just what it would have" (
+  seed: u64,
+) {
+  with_saving_server(() => {
+    var rng = random.new(seed)
+    lines = batch_with_mistakes(edit rng)
+    _ = replies_to(lines.map(line => line.replace("?", "whole")))
+
+    since = checkpoint()
+    batch = lines.map(line => line.replace("?", "killed"))
+    answered = kill_during(batch, 20ms * (1 + rng.below(batch.size)))
+    _ = replies_to(batch[answered..])
+
+    questions = ["LIST ?"] + List.filled_by(10, n => "RESULT ? s{10 * (n + 1)} 0")
+    expect replies_to(questions.map(line => line.replace("?", "killed")))
+      == replies_to(questions.map(line => line.replace("?", "whole")))
+    expect scan_lines(since).count(line => line.contains("withdrawn"))
+      <= lines.count(line => line.starts_with("WITHDRAW"))
+  })
+}
+
 // ## When the folder is wrong
 
 const journal_files: List<Text> = ["lab/data/runs.0", "lab/data/runs.1"]

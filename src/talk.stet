@@ -54,6 +54,26 @@ pub fn handle_connection(edit connection: Connection) {
 }
 
 fn answer_lines(edit client: Client, edit connection: Connection) {
+  // Whatever a kill leaves unanswered can be sent again. A withdrawal is never carried out while an
+  // earlier reply is held back, and its own is sent before anything more is.
+  claim before ask(request) {
+    if request is :command(:withdraw(_, _)) {
+      after Client.send returned _ { Client.flush called }
+    }
+  }
+
+  claim before ask(_) {
+    after ask(earlier) returned _ {
+      if earlier is :command(:withdraw(_, _)) { Client.flush called }
+    }
+  }
+
+  claim before Client.flush(_, _) {
+    after ask(earlier) returned _ {
+      if earlier is :command(:withdraw(_, _)) { Client.send called }
+    }
+  }
+
   loop {
     line = client.read_line(edit connection)
     if line.trim().is_empty() { continue }
