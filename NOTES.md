@@ -29,6 +29,8 @@ None.
 16. No line of a batch that reached the server whole, up to 64 KB, is dropped because I didn't read
     its replies.
 17. Connections, waiting or gone, never use up the memory that's kept for blanks.
+18. After a kill, sending again the lines whose replies weren't sent never brings back a blank that
+    their connection withdrew. README.md gives the limits.
 
 ## Other rules
 - A blank's drift is its own reading, and is subtracted, channel by channel.
@@ -63,7 +65,8 @@ None.
   that isn't UTF-8 is an `unknown_command`.
 - A connection is closed after a day of silence, or if one line takes over 30 seconds to arrive, or
   if its client leaves replies unread until the server has been unable to send for a minute. Such a
-  client counts as gone, so the lines that had arrived from it are then carried out.
+  client counts as gone, so the lines that had arrived from it are then carried out, even a
+  `WITHDRAW`.
 - The log has a line for each blank, correction and flag, with the first 32 channels and then `...`
   if there are more. It has one for each withdrawal too, with the run and the time.
 - When memory is short, `OPEN` and `SAMPLE` get `server_full`, and a little later so does `BLANK`.

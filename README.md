@@ -108,8 +108,21 @@ a millionth reads as 0,** so scale very small units before you send them.
 ## The data folder
 The folder is made if need be. Each change is synced to it before it's answered, shown or logged, so
 the disk sets the pace, and other requests wait meanwhile. A change that got no answer has happened
-wholly or not at all, so send it again. `run_exists`, `sample_exists`, `blank_exists` or
-`no_such_blank` then means that it had arrived. A crash may lose log lines, but none is repeated.
+wholly or not at all. A crash may lose log lines, but none is repeated.
+
+**Sending again.** Read replies as they come, up to the end of the connection. Then send again, in
+order, just the lines that got none. Never start a batch again from the top. `run_exists`,
+`sample_exists`, `blank_exists` or `no_such_blank` then means that the line had arrived. A repeated
+blank may get `too_early` instead, if a later one had arrived too.
+
+That never brings back a blank that you withdrew. A `WITHDRAW` is carried out only after the replies to
+its connection's earlier lines have been sent, and its own reply is sent before the next line is
+carried out. But the server can't tell a repeated blank from a new one, so there are two limits:
+- A reply that's lost on the way. That includes any to a sender that has gone, which doesn't hold up a
+  `WITHDRAW`, and one that's still waiting in the server's socket at a kill.
+- A second client that sends or withdraws blanks in the same run.
+
+In either case, check the run's last blank with `LIST` before you send a blank or a withdrawal again.
 
 **Starting.** The server loads every run before it listens, in the memory that it had before. That
 takes about a second for each GB, and longer for a run with very many samples and blanks: 2 seconds
@@ -194,6 +207,10 @@ in doubt:
 - A command that's invalid, or refused for memory, is never saved.
 - When a start replays a valid command, it does just what the command asks, however short memory is.
   Starting logs no blank, withdrawal or release.
+
+**For a connection,** a `WITHDRAW` is only passed on once the earlier replies have been flushed, and its
+own reply is flushed before the next request is. That flushing sends them, and that sending again after
+a kill is then safe, are only tested.
 
 **`LIST`'s line** has the run's state, its last blank's time, and each of its samples once, with the
 status that `RESULT` goes by.

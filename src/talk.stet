@@ -87,7 +87,9 @@ fn answer_lines(edit client: Client, edit connection: Connection) {
     }
 
     // The replies to the client's earlier lines mustn't be held back while this one waits.
-    if request is :result(_, _, wait) and wait > 0s { client.flush(edit connection) }
+    may_wait = request is :result(_, _, wait) and wait > 0s
+    is_withdrawal = request is :command(:withdraw(_, _))
+    if may_wait or is_withdrawal { client.flush(edit connection) }
     was_answered = match take request {
       :list(wanted) => send_list(edit client, edit connection, wanted)
       other => send_reply(edit client, edit connection, ask(other))
@@ -95,6 +97,7 @@ fn answer_lines(edit client: Client, edit connection: Connection) {
 
     // Returning still sends the replies to the earlier lines, which failing wouldn't.
     if not was_answered { return }
+    if is_withdrawal { client.flush(edit connection) }
   }
 }
 
