@@ -10,3 +10,4 @@ trap 'rm -rf "$folder"' EXIT
 cd "$folder"
 "$tests/batches.py"
 "$tests/crowds.py"
+"$tests/starts.py"

@@ -6,23 +6,9 @@ import resource
 import time
 from contextlib import ExitStack
 
-from harness import IS_SLOW, MAX_CHANNELS, Client, run_checks, server
-
-ONES = " 1" * MAX_CHANNELS
-WIDEST = " -999999999999.999999" * MAX_CHANNELS
+from harness import IS_SLOW, MAX_CHANNELS, ONES, WIDEST, Client, fill_with_samples, run_checks, server
 
 resource.setrlimit(resource.RLIMIT_NOFILE, (resource.getrlimit(resource.RLIMIT_NOFILE)[1],) * 2)
-
-
-# Returns how many samples the new run r took before the server was full.
-def fill_with_samples(client):
-    client.expect(f"OPEN r {MAX_CHANNELS}", "OK")
-    client.expect(f"BLANK r 0{ONES}", "OK 0")
-    held = 0
-    while (reply := client.ask(f"SAMPLE r s{held} {held + 1}{ONES}")) == "OK":
-        held += 1
-    assert reply.startswith("ERR server_full "), reply
-    return held
 
 
 def waiting_clients_do_not_lock_out_their_blank():

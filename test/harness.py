@@ -13,6 +13,8 @@ from pathlib import Path
 PORT = int(os.environ["PORT"])
 MAX_CHANNELS, MAX_SAMPLES, MAX_TIME, MAX_MILLIONTHS = 8192, 100_000, 10**15, 10**18
 MAX_LINE = 256 << 10
+ONES = " 1" * MAX_CHANNELS
+WIDEST = " -999999999999.999999" * MAX_CHANNELS
 DATA = Path("data")
 IS_SLOW = "SLOW" in os.environ  # slow/run.sh sets this, for the checks that take minutes.
 
@@ -63,6 +65,10 @@ def command(port=PORT, has_data=True):
     return [os.environ["PROGRAM"], "--listen", f"127.0.0.1:{port}", *data]
 
 
+class NoStart(Exception):
+    """The server exited with this code, and never said that it was listening."""
+
+
 # Yields the process and a client, and then kills the process.
 @contextmanager
 def server(memory="1G", is_new=False, has_data=True, log=None, while_loading=lambda process: None):
@@ -75,7 +81,9 @@ def server(memory="1G", is_new=False, has_data=True, log=None, while_loading=lam
         )
     try:
         while_loading(process)
-        assert process.stdout.readline().startswith(b"listening on")
+        if not (line := process.stdout.readline()):
+            raise NoStart(process.wait())
+        assert line.startswith(b"listening on")
         with Client() as client:
             yield process, client
     finally:
@@ -96,6 +104,17 @@ def fill(client, line_for):
             if not reply.startswith("OK"):
                 assert reply.startswith("ERR server_full "), reply
                 return taken + n
+
+
+# Returns how many samples the new run r took before the server was full.
+def fill_with_samples(client):
+    client.expect(f"OPEN r {MAX_CHANNELS}", "OK")
+    client.expect(f"BLANK r 0{ONES}", "OK 0")
+    held = 0
+    while (reply := client.ask(f"SAMPLE r s{held} {held + 1}{ONES}")) == "OK":
+        held += 1
+    assert reply.startswith("ERR server_full "), reply
+    return held
 
 
 def run_checks(*checks):

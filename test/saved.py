@@ -11,10 +11,8 @@ import time
 from concurrent.futures import ThreadPoolExecutor
 from pathlib import Path
 
-from harness import DATA, MAX_CHANNELS, MAX_SAMPLES, PORT
+from harness import DATA, MAX_CHANNELS, MAX_SAMPLES, PORT, WIDEST
 from harness import Client, command, count_logged, fill, run_checks, server
-
-WIDEST = " -999999999999.999999" * MAX_CHANNELS
 
 
 def peak_memory(process):
