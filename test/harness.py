@@ -91,6 +91,11 @@ def server(memory="1G", is_new=False, has_data=True, log=None, while_loading=lam
         process.wait()
 
 
+def peak_memory(process):
+    status = Path(f"/proc/{process.pid}/status").read_text()
+    return int(status.split("VmHWM:")[1].split()[0]) << 10
+
+
 def count_logged(text):
     with open("log") as log:
         return sum(text in line for line in log)

@@ -12,12 +12,7 @@ from concurrent.futures import ThreadPoolExecutor
 from pathlib import Path
 
 from harness import DATA, MAX_CHANNELS, MAX_SAMPLES, PORT, WIDEST
-from harness import Client, command, count_logged, fill, run_checks, server
-
-
-def peak_memory(process):
-    status = Path(f"/proc/{process.pid}/status").read_text()
-    return int(status.split("VmHWM:")[1].split()[0]) << 10
+from harness import Client, command, count_logged, fill, peak_memory, run_checks, server
 
 
 def hang_up_once_loading(process):

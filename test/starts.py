@@ -1,10 +1,11 @@
 #!/usr/bin/env python3
 # Checks that the built server either serves its saved runs or doesn't start, whatever its memory
 # limit. A simulation has none.
+import random
 import shutil
 
-from harness import DATA, MAX_CHANNELS, ONES
-from harness import NoStart, count_logged, fill_with_samples, run_checks, server
+from harness import DATA, IS_SLOW, MAX_CHANNELS, MAX_SAMPLES, ONES, WIDEST
+from harness import NoStart, count_logged, fill, fill_with_samples, peak_memory, run_checks, server
 
 
 # Returns whether a server starts on the folder. If it does, it has to give these replies. They may
@@ -50,7 +51,67 @@ def a_server_that_was_full_of_samples_starts_again_and_takes_their_blank():
     assert starts_and_serves(256, [(f"BLANK r 1000000{ONES}", f"OK {held}")])
 
 
+def samples_of(channels, name_size):
+    def line_for(n):
+        run = f"r{n // MAX_SAMPLES}"
+        if n % MAX_SAMPLES == 0:
+            return f"OPEN {run} {channels}"
+        return f"SAMPLE {run} {n:0{name_size}} 5" + " 1" * channels
+
+    return line_for
+
+
+# The ways to fill a server. Each gives its nth line, and the first opens the run r0.
+FILLINGS = {
+    "long lists": samples_of(1, 64),
+    "wide samples": samples_of(4097, 1),
+    "many runs": lambda n: f"OPEN {n:064} 1" if n else "OPEN r0 1",
+    "small samples": samples_of(33, 1),
+    "many blanks": lambda n: f"BLANK r0 {n} 1" if n else "OPEN r0 1",
+}
+
+
+def check_limits(filling, megabytes):
+    with server(f"{megabytes}M", is_new=True) as (_, client):
+        client.ask_all([f"OPEN w {MAX_CHANNELS}", f"BLANK w 0{ONES}", f"SAMPLE w s 0{WIDEST}"])
+        fill(client, FILLINGS[filling])
+        fill(client, lambda n: f"BLANK w {n + 1}{ONES}")
+        exchanges = [(line, client.ask(line)) for line in ("RUNS", "RESULT w s", "LIST r0")]
+
+    exchanges += [("CLOSE r0", f"OK {exchanges[-1][1].count(':held')}"), ("FORGET r0", "OK")]
+    assert starts_and_serves(megabytes, exchanges), (filling, megabytes)
+    for less in range(max(16, megabytes * 2 // 3), megabytes):
+        starts_and_serves(less, exchanges)
+
+
+def a_full_server_starts_again_and_with_less_memory_serves_or_says_so():
+    rng = random.Random(1)
+    for filling in FILLINGS if IS_SLOW else list(FILLINGS)[:2]:
+        for megabytes in (16, 24, rng.randint(32, 64)) if IS_SLOW else (22,):
+            check_limits(filling, megabytes)
+
+
+def forgotten_runs_need_no_memory_and_a_start_stays_within_its_limit():
+    kept = ("LIST r", "LIST open 0 s:corrected")
+    with server("1G", is_new=True) as (_, client):
+        client.ask_all(["OPEN q 1", "CLOSE q", "FORGET q", "OPEN q 1", f"OPEN r {MAX_CHANNELS}"])
+        assert set(client.ask_all(f"SAMPLE r s{n} 1{ONES}" for n in range(1500))) == {"OK"}
+    assert not starts_and_serves(32, [])
+
+    with server("1G") as (_, client):
+        client.ask_all(["CLOSE r", "FORGET r", "OPEN r 1", "BLANK r 0 0", "SAMPLE r s 0 0"])
+    assert sum(file.stat().st_size for file in DATA.iterdir()) > 64 << 20
+    for runs in ("RUNS q r", "RUNS later q r"):
+        with server("32M") as (process, client):
+            assert peak_memory(process) < 32 << 20
+            client.expect(*kept)
+            client.expect("RUNS", runs)
+            client.ask("OPEN later 1")
+
+
 run_checks(
     a_start_with_too_little_memory_says_so_and_loses_nothing,
     a_server_that_was_full_of_samples_starts_again_and_takes_their_blank,
+    a_full_server_starts_again_and_with_less_memory_serves_or_says_so,
+    forgotten_runs_need_no_memory_and_a_start_stays_within_its_limit,
 )
