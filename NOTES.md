@@ -31,6 +31,8 @@ None.
 17. Connections, waiting or gone, never use up the memory that's kept for blanks.
 18. After a kill, sending again the lines whose replies weren't sent never brings back a blank that
     their connection withdrew. README.md gives the limits.
+19. A start that has too little memory to serve my runs says so, doesn't listen, and loses nothing. A
+    server that filled its memory starts again with the same limit.
 
 ## Other rules
 - A blank's drift is its own reading, and is subtracted, channel by channel.

@@ -127,9 +127,15 @@ In either case, check the run's last blank with `LIST` before you send a blank o
 **Starting.** The server loads every run before it listens, in the memory that it had before. That
 takes about a second for each GB, and longer for a run with very many samples and blanks: 2 seconds
 for 100,000 samples among 10,000 blanks, and 15 among 100,000. Until the next rewrite, a withdrawn
-blank counts as two. If the folder can't be used, another server is using it, or its data is damaged,
-the server says which and exits with 1. It leaves damaged data as it was. A server from before
-`WITHDRAW` takes a saved withdrawal for damage.
+blank counts as two. If the folder can't be used, another server is using it, its data is damaged or
+memory is too short, the server says which and exits with 1, without listening. It leaves damaged data
+as it was. A server from before `WITHDRAW` takes a saved withdrawal for damage.
+
+**Memory.** The limit is `STET_MEMORY`, as in `STET_MEMORY=2G`, or else the container's or the
+machine's. A server that filled its memory starts again with the same limit. With a lower one, it starts
+if the runs leave room for their longest list and the widest result, though it may then refuse scans
+until a run is forgotten. Otherwise it says `memory is too short`, and nothing that was saved is lost.
+Forgotten runs don't count, but a start that has to leave them out reads the folder twice more.
 
 **Space.** The data is rewritten without the forgotten runs each time it has grown by 4 MiB, or has
 doubled if that's more. So `FORGET` doesn't free disk space at once. A rewrite needs room for a copy

@@ -5,7 +5,9 @@ import io
 import logging
 import server/wal
 import ./lab { Command, Lab }
+import ./memory { Gauge }
 import ./run_log
+import ./scan { Name }
 
 const journal_name = "runs"
 const journal_files: List<Text> = ["{journal_name}.0", "{journal_name}.1"]
@@ -24,13 +26,14 @@ pub unique type Folder {
   doubt: Command? = none,  // It wasn't applied, but couldn't be taken off the disk again.
 }
 
-pub type OpenFailure = in_use | damaged | unusable(cause: LogLine)
+pub type OpenFailure = in_use | damaged | short_of_memory | unusable(cause: LogLine)
 
 pub OpenFailure is Shown {
   fn text(self) -> LogLine {
     match self {
       :in_use => "the folder is in use by another server"
       :damaged => "the data in the folder is damaged, and has been left as it was found"
+      :short_of_memory => "memory is too short for the saved runs, so start with a higher limit"
       :unusable(cause) => "the folder can't be used: {cause}"
     }
   }
@@ -48,7 +51,12 @@ pub fn Folder.open(path: Path, min_growth: Size, edit lab: Lab) -> Folder {
     not (io.exists("{path}/{file}") catch e { fail OpenFailure.unusable("{e}") })
   })
 
-  var journal = wal.open_blocking(path, journal_name, record => restore(edit lab, record)) catch e {
+  var loader = Loader {}
+  var journal = wal.open_blocking(
+    path,
+    journal_name,
+    record => loader.restore(edit lab, record),
+  ) catch e {
     if e.cause is :busy { fail OpenFailure.in_use }
     if e.cause is not :damaged { fail OpenFailure.unusable("{e}") }
 
@@ -60,16 +68,55 @@ pub fn Folder.open(path: Path, min_growth: Size, edit lab: Lab) -> Folder {
     fail OpenFailure.damaged
   }
 
+  // The journal may still have runs that were forgotten, and the others may fit without them.
+  if not loader.has_succeeded(lab) {
+    lab = Lab()
+    loader = load_kept_runs(path, edit lab) catch e { fail OpenFailure.unusable("{e}") }
+    if not loader.has_succeeded(lab) { fail OpenFailure.short_of_memory }
+  }
+
   journal.set_checkpoint_size(min_growth)
   Folder { journal, next_copy: Clock.monotonic() }
 }
 
-fn restore(edit lab: Lab, record: [u8]) -> Bool {
+// Gives a lab the journal's commands, until memory runs out.
+type Loader {
+  to_skip: Map<Name, Int> = Map(),  // How many more runs with each name to pass over.
+  gauge: Gauge = Gauge(),
+  has_run_out: Bool = false,
+}
+
+fn Loader.has_succeeded(self, lab: Lab) -> Bool {
+  not @has_run_out and @gauge.can_serve(lab.longest_list_size())
+}
+
+fn load_kept_runs(path: Path, edit lab: Lab) -> Loader {
+  var loader = Loader {}
+  wal.read(path, journal_name, record => {
+    if bytes.try_decode<Command>(record) is some(:forget(run)) { loader.to_skip.increment(run) }
+    true
+  })
+
+  wal.read(path, journal_name, record => loader.restore(edit lab, record))
+  loader
+}
+
+// Returns false if the record is damaged.
+fn Loader.restore(edit self, edit lab: Lab, record: [u8]) -> Bool {
   var command = bytes.try_decode<Command>(record) else return false
+  if edit @to_skip.get(command.target()) is some(count) and count > 0 {
+    if command is :forget(_) { count -= 1 }
+    return true
+  }
+
+  // Nothing else stops a start from going past its limit, where a container would kill it.
+  if @has_run_out { return true }
 
   // A list that's read back has room to spare, so the runs could need twice the memory they had.
   if edit command is :sample(_, _, scan) | :blank(_, scan) { scan.intensities.shrink_to_fit() }
+  @gauge.note(command)
   lab.restore(command) catch _ { return false }
+  @has_run_out = memory.has_run_out()
   true
 }
 

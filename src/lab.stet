@@ -99,6 +99,8 @@ pub fn Lab.has_room_to_list(self, wanted: Listing) -> Bool {
   size <= max_short_list_size or config.has_memory_for_growth(memory.kept_for_blanks + 3 * size)
 }
 
+pub fn Lab.longest_list_size(self) -> Size { listing.longest_size(@runs) }
+
 pub fn Lab.list(self, wanted: Listing) -> Reply {
   claim if wanted is :samples(name) {
     match @runs.get(name) {

@@ -60,6 +60,13 @@ table word(status: Status) -> Str {
   :unbracketed     => "unbracketed"
 }
 
+// Returns about the most bytes that any of the lists can have.
+pub fn longest_size(runs: Map<Name, Run>) -> Size {
+  var most = runs_size(runs)
+  for _, run in runs { most = max(most, samples_size(run)) }
+  most
+}
+
 // These two return the most bytes that can follow a line's first words.
 pub fn runs_size(runs: Map<Name, Run>) -> Size { size_of_names(runs, " ".size) }
 

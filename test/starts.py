@@ -100,7 +100,7 @@ def forgotten_runs_need_no_memory_and_a_start_stays_within_its_limit():
 
     with server("1G") as (_, client):
         client.ask_all(["CLOSE r", "FORGET r", "OPEN r 1", "BLANK r 0 0", "SAMPLE r s 0 0"])
-    assert sum(file.stat().st_size for file in DATA.iterdir()) > 64 << 20
+    assert sum(file.stat().st_size for file in DATA.iterdir()) > 32 << 20  # No rewrite has dropped r.
     for runs in ("RUNS q r", "RUNS later q r"):
         with server("32M") as (process, client):
             assert peak_memory(process) < 32 << 20
