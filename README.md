@@ -81,8 +81,8 @@ leaves the rest for the blanks that they're waiting for. Past that, a `RESULT` t
 gets `ERR too_many_waits`. One with a wait of 0, or for a released sample, is still answered.
 
 When memory is short, `OPEN` and `SAMPLE` get `ERR server_full`. Another 8 MB is kept for blanks, which
-is room for a hundred of the widest. Only blanks use that up, however many connections there are or
-have been.
+is room for a hundred of the widest. Connections never use that up, however many there are or have
+been. An `OPEN` may take from it on a server that has very many runs.
 
 A refused request changes nothing, and gets `ERR`, a code and an explanation. src/refusal.stet lists
 the codes. The connection closes after `unknown_command`, and after two more: `too_long`, for a line
@@ -195,8 +195,8 @@ in doubt:
 - A refused command changes nothing.
 - A valid command is only refused if saving it fails or memory is short. `WITHDRAW`, `CLOSE` and
   `FORGET` are never refused for memory. An invalid command is always refused, and never as `not_saved`.
-- A blank that fits in the room that's kept for blanks is never refused for memory, and nothing but a
-  blank takes from that room. How large the room is, and that it's really there, are only tested.
+- A blank that fits in the room that's kept for blanks is never refused for memory, and only a blank or
+  an `OPEN` that's taken lowers that room. How large the room is, and that it's really there, are only tested.
 - `OPEN` needs a free name, `CLOSE` a run, and `FORGET` a closed run. A scan needs an open run and the
   right number of channels, can't be earlier than the last blank, and can't repeat a sample's name or
   a blank's time. A blank can't be more than the run's gap after the last one. A run takes 100,000

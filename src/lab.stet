@@ -157,12 +157,14 @@ pub fn Lab.handle(edit self, take command: Command, edit folder: Folder?) -> Rep
     config.has_memory_for_growth never called
   }
 
-  // Nor does a blank that fits in the room that's kept for it, which nothing but a blank uses up.
+  // Nor does a blank that fits in the room that's kept for it, which only a blank or a new run
+  // lowers.
   claim if old command is :blank(_, scan) and (old @blank_room).fits(scan) {
     config.has_memory_for_growth never called
   }
 
-  claim (old command is :blank(_, _) and result.is_taken()) or @blank_room == old @blank_room
+  claim (old command is :blank(_, _) | :open(_, _, _) and result.is_taken())
+    or @blank_room == old @blank_room
 
   // The log is given just the samples that this releases, and a reply's count is how many they are.
   claim run_log.releases.calls.size
@@ -208,6 +210,9 @@ pub fn Lab.handle(edit self, take command: Command, edit folder: Folder?) -> Rep
     }
   }
 
+  // A new run can make the table of runs grow by megabytes, so the room has to be measured afresh.
+  // All of it has just been found free, whatever the connections hold.
+  if command is :open(_, _, _) { @blank_room = BlankRoom() }
   if command is :blank(name, scan) {
     @blank_room.spend(scan)
     run_log.blank(name, scan)

@@ -11,7 +11,7 @@ pub const kept_for_blanks = 8 << 20
 const measuring_step = 64 << 10
 
 // How much of what's kept for blanks is left. The process's own count includes what connections
-// hold or have left behind, so it may add to this, but only a blank takes from it.
+// hold or have left behind, so it may add to this, but only the runs take from it.
 pub type BlankRoom { pub readonly bytes: Size = 0 }
   claim every method except [spend] { @bytes >= old @bytes }
 
@@ -19,6 +19,7 @@ pub fn BlankRoom.new() -> BlankRoom { BlankRoom {} }
 
 // Claims whatever memory is free, up to what's kept for blanks.
 pub fn BlankRoom.top_up(edit self) {
+  if @bytes == 0 and config.has_memory_for_growth(kept_for_blanks) { @bytes = kept_for_blanks }
   while @bytes < kept_for_blanks {
     more = min(@bytes + measuring_step, kept_for_blanks)
     if not config.has_memory_for_growth(more) { return }
@@ -58,7 +59,10 @@ pub fn Gauge.note(edit self, command: Command) {
   // A rewritten journal may have a blank before samples that came first.
   spare = kept_for_blanks - @spent_on_blanks
   match command {
-    :open(_, _, _) => @admit(cost_of_a_name, spare)
+    :open(_, _, _) => {
+      @admit(cost_of_a_name, spare)
+      @blank_room = BlankRoom()
+    }
     :sample(_, _, scan) => @admit(cost_of_a_name + cost(scan), spare)
     :blank(_, scan) => {
       if not @blank_room.fits(scan) { @admit(cost(scan), 0) }

@@ -14,7 +14,7 @@ from concurrent.futures import ThreadPoolExecutor
 from contextlib import ExitStack, contextmanager
 from fractions import Fraction
 
-from harness import MAX_CHANNELS, MAX_LINE, MAX_MILLIONTHS, MAX_SAMPLES, MAX_TIME, PORT
+from harness import MAX_CHANNELS, MAX_LINE, MAX_MILLIONTHS, MAX_SAMPLES, MAX_TIME, ONES, PORT
 from harness import Client, count_logged, fill, run_checks
 
 
@@ -214,6 +214,17 @@ def a_server_that_is_full_of_runs_lists_them_all():
         assert names[-opened:] == [f"{10**9 - n:064}" for n in reversed(range(opened))]
 
 
+# At these limits, the last OPEN makes the table of runs grow into the memory that's kept for blanks.
+def blanks_do_not_then_take_the_memory_that_the_list_needs():
+    for memory in ("92M", "110M"):
+        with server(memory) as client:
+            scans = [f"BLANK w 0{ONES}", f"SAMPLE w s 0{ONES}"]
+            assert client.ask_all([f"OPEN w {MAX_CHANNELS}", *scans]) == ["OK", "OK 0", "OK"]
+            opened = fill(client, lambda n: f"OPEN {n:064} 1")
+            assert fill(client, lambda n: f"BLANK w {n + 1}{ONES}") > 0
+            assert len(client.ask("RUNS").split()) > opened
+
+
 def a_connection_with_no_room_is_told_so():
     with server("64M") as client, ExitStack() as clients:
         client.expect("OPEN r 1", "OK")
@@ -369,6 +380,7 @@ run_checks(
     a_full_server_still_corrects_what_it_holds,
     the_longest_list_is_whole_and_crowds_out_no_scan,
     a_server_that_is_full_of_runs_lists_them_all,
+    blanks_do_not_then_take_the_memory_that_the_list_needs,
     a_connection_with_no_room_is_told_so,
     no_crowd_of_waits_keeps_out_a_client_that_would_end_them,
     scripts_that_gave_up_waiting_do_not_lock_out_the_blank,
