@@ -133,9 +133,10 @@ as it was. A server from before `WITHDRAW` takes a saved withdrawal for damage.
 
 **Memory.** The limit is `STET_MEMORY`, as in `STET_MEMORY=2G`, or else the container's or the
 machine's. A server that filled its memory starts again with the same limit. With a lower one, it starts
-if the runs leave room for their longest list and the widest result, though it may then refuse scans
-until a run is forgotten. Otherwise it says `memory is too short`, and nothing that was saved is lost.
-Forgotten runs don't count, but a start that has to leave them out reads the folder twice more.
+if it could have taken those runs itself, or if they leave room for their longest list and the widest
+result. It may then refuse scans until a run is forgotten. Otherwise it says `memory is too short`,
+and nothing that was saved is lost. Forgotten runs don't count, but a start that has to leave them out
+reads the folder twice more.
 
 **Space.** The data is rewritten without the forgotten runs each time it has grown by 4 MiB, or has
 doubled if that's more. So `FORGET` doesn't free disk space at once. A rewrite needs room for a copy
@@ -196,7 +197,8 @@ in doubt:
 - A valid command is only refused if saving it fails or memory is short. `WITHDRAW`, `CLOSE` and
   `FORGET` are never refused for memory. An invalid command is always refused, and never as `not_saved`.
 - A blank that fits in the room that's kept for blanks is never refused for memory, and only a blank or
-  an `OPEN` that's taken lowers that room. How large the room is, and that it's really there, are only tested.
+  an `OPEN` that's taken lowers that room. How large the room is, and that it's really there, are only
+  tested.
 - `OPEN` needs a free name, `CLOSE` a run, and `FORGET` a closed run. A scan needs an open run and the
   right number of channels, can't be earlier than the last blank, and can't repeat a sample's name or
   a blank's time. A blank can't be more than the run's gap after the last one. A run takes 100,000
@@ -211,8 +213,9 @@ in doubt:
 - A change is only answered with `OK`, or logged, once Stet's journal says that it's on the disk, in a
   form that reads back as the same command. One that isn't saved leaves the runs as they were.
 - A command that's invalid, or refused for memory, is never saved.
-- When a start replays a valid command, it does just what the command asks, however short memory is.
-  Starting logs no blank, withdrawal or release.
+- When a start replays a valid command, it does just what the command asks. That it leaves out no
+  command but a forgotten run's, or else exits, is only tested. Starting logs no blank, withdrawal or
+  release.
 
 **For a connection,** a `WITHDRAW` is only passed on once the earlier replies have been flushed, and its
 own reply is flushed before the next request is. That flushing sends them, and that sending again after
@@ -267,6 +270,7 @@ server with exact fractions at the largest sizes. `slow/run.sh` runs the checks 
 ## What's checked at run time
 Each name, time, intensity, number of channels, gap and wait is checked against its limits as it's
 read.
+A start checks that its runs leave enough memory to serve them.
 Free memory is checked before each `OPEN`, new sample and long list, and before a blank that doesn't
 fit in the room that's kept for blanks.
 Each saved change is checked against its checksum, those limits and its run's rules as it's loaded.

@@ -46,8 +46,8 @@ const allowed_excess = 256 << 10
 // Follows a start's commands, to tell whether a server with this limit could have taken them all.
 pub type Gauge {
   blank_room: BlankRoom = BlankRoom(),
-  spent_on_blanks: Size = 0,  // Up to what's kept for them.
-  excess: Int = 0,  // The cost of what it would have refused, up to just over what's allowed.
+  spent_on_blanks: Size = 0,          // Up to what's kept for them.
+  allowance: Size? = allowed_excess,  // What it would have refused comes out of this.
 }
 
 pub fn Gauge.new() -> Gauge { Gauge {} }
@@ -74,14 +74,18 @@ pub fn Gauge.note(edit self, command: Command) {
 }
 
 fn Gauge.admit(edit self, size: Int, spare: Int) {
-  if not config.has_memory_for_growth(spare) { @excess = min(@excess + size, allowed_excess + 1) }
+  require size >= 0
+
+  if @allowance is some(left) and not config.has_memory_for_growth(spare) {
+    @allowance = Size.of(left - size)
+  }
 }
 
 // Whether what was loaded leaves room to answer, if a list may have this many bytes. A server that
 // filled up under this very limit has to start again, however little room that leaves.
 pub fn Gauge.can_serve(self, longest_list: Size) -> Bool {
   needed = max(longest_list + needed_beside_a_list, needed_for_the_widest_result)
-  @excess <= allowed_excess
+  @allowance is not none
     or (Size.of(needed) is some(size) and runtime.reserve(size, is_lasting: false) is not none)
 }
 
