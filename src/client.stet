@@ -7,8 +7,11 @@ import server/listener { Connection }
 // The most channels take 217 KiB when each is a float printed in full, as by "%.18e".
 pub const max_line_size = 256 << 10
 
-// The most that's taken from a lost client's socket. It's well over the 64 KiB of a batch.
-const max_backlog_size = 256 << 10
+const max_batch_size = 64 << 10
+const max_backlog_size = 4 * max_batch_size  // The most that's taken from a lost client's socket.
+
+// A batch's replies are sent as it goes, after this much of it.
+const max_unanswered_size = 4 << 10
 
 // A client that has gone answers a reply with a reset, which takes a moment to show.
 const reset_delay = 5ms
@@ -16,6 +19,7 @@ const reset_delay = 5ms
 pub type Client {
   leftovers: List<u8>? = none,  // Once the client is lost, this has the input that had arrived.
   next_line_at: Size = 0,
+  buffered_at_flush: Size = 0,
 }
 
 pub fn Client.new() -> Client { Client {} }
@@ -23,11 +27,33 @@ pub fn Client.new() -> Client { Client {} }
 // Fails with `:aborted` after a lost client's last whole line.
 pub fn Client.read_line(edit self, edit connection: Connection) -> List<u8> {
   if @leftovers is none {
-    connection.mark_idle()  // A shutdown doesn't wait for a connection that is between requests.
-    { return connection.read_line(max_line_size) } catch :aborted { @lose(connection) }
+    { return @read_new_line(edit connection) } catch :aborted { @lose(connection) }
   }
 
   @next_leftover_line() else fail listener.EndReason.aborted
+}
+
+fn Client.read_new_line(edit self, edit connection: Connection) -> List<u8> {
+  connection.mark_idle()  // A shutdown doesn't wait for a connection that is between requests.
+  if connection.buffered().has('\n') {
+    if connection.buffered_size() <= @buffered_at_flush - max_unanswered_size {
+      @buffered_at_flush = connection.buffered_size()
+      connection.flush()
+    }
+
+    return connection.read_line(max_line_size)
+  }
+
+  // The rest of a batch is read before any of it is answered. A reply to a client that has gone
+  // brings a reset, and some systems then discard what hasn't been read.
+  line = connection.read_line(max_line_size)
+  while line.size + connection.buffered_size() < max_batch_size
+      and Net.peek(connection.socket) is :has_input {
+    connection.fill_buffer() catch _ { break }  // A later read meets the same end.
+  }
+
+  @buffered_at_flush = connection.buffered_size()
+  line
 }
 
 // These two can't fail, so no reply can keep a later line from being carried out.
