@@ -69,6 +69,8 @@ pub fn Client.flush(edit self, edit connection: Connection) {
   }
 }
 
+pub fn Client.takes_replies(self) -> Bool { @leftovers is none }
+
 // Whether the connection was reset, or a reply couldn't be sent.
 pub fn Client.is_lost(self, connection: Connection) -> Bool {
   if @leftovers is not none { return true }

@@ -102,6 +102,8 @@ fn answer_lines(edit client: Client, edit connection: Connection) {
 }
 
 fn send_list(edit client: Client, edit connection: Connection, wanted: Listing) -> Bool {
+  if not client.takes_replies() { return true }  // A batch could ask for minutes of useless work.
+
   reply = ask(:list(wanted))
   if reply is not :refused(:server_full) { return send_reply(edit client, edit connection, reply) }
 
@@ -125,6 +127,7 @@ fn ask(take request: Request) -> Reply {
 fn send_reply(edit client: Client, edit connection: Connection, take reply: Reply) -> Bool {
   match take reply {
     :in_doubt => return false
+    _ if not client.takes_replies() => {}
     // A copy might not fit in a connection's memory.
     :listed(line) => client.send(edit connection, line.value)
     other => client.send(edit connection, compact_line(other))

@@ -86,6 +86,13 @@ def a_longer_batch_skips_nothing_and_is_whole_if_its_replies_are_read():
             assert count_logged("warn: ") == 1
 
 
+def no_reply_is_worked_out_for_a_sender_that_has_gone():
+    with server(is_new=True, has_data=False) as (_, client):
+        client.ask_all(["OPEN r 1", *samples("r", MAX_SAMPLES)])
+        send_and_close(*["LIST r"] * 9000, "OPEN last 1")  # Those would take minutes to write.
+        wait_for_reply(client, "RUNS", "RUNS last r")
+
+
 def a_client_that_stays_without_reading_is_cut_off_and_loses_no_line():
     with server(is_new=True) as (_, client), Client() as script:
         wide = ["OPEN wide 5000", "SAMPLE wide s 0" + " 123456789.123456" * 5000, "CLOSE wide"]
@@ -187,6 +194,7 @@ run_checks(
     a_batch_is_carried_out_though_its_sender_has_gone,
     an_unknown_command_still_ends_such_a_batch,
     a_longer_batch_skips_nothing_and_is_whole_if_its_replies_are_read,
+    no_reply_is_worked_out_for_a_sender_that_has_gone,
     sending_a_killed_batch_again_brings_back_no_withdrawn_blank,
     however_its_sender_leaves_a_batch_does_what_it_would_have,
 )

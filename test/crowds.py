@@ -43,6 +43,7 @@ HABITS = {
     "waits before a batch": ["RESULT r s0 60000", *["RUNS"] * 13_000],
     "waits after a wide scan": [f"SAMPLE r s0 1{WIDEST}", "RESULT r s0 60000"],
     "ignores results": ["RESULT d s"] * 30,
+    "ignores results in a batch": ["RESULT d s"] * 5_900,
     "ignores lists": ["LIST l"] * 80,
 }
 
