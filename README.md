@@ -218,8 +218,8 @@ in doubt:
   release.
 
 **For a connection,** a `WITHDRAW` is only passed on once the earlier replies have been flushed, and its
-own reply is flushed before the next request is. That flushing sends them, and that sending again after
-a kill is then safe, are only tested.
+own reply is flushed before the next request is, unless the client is lost. That flushing sends them,
+and that sending again after a kill is then safe, are only tested.
 
 **`LIST`'s line** has the run's state, its last blank's time, and each of its samples once, with the
 status that `RESULT` goes by.

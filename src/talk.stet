@@ -70,7 +70,9 @@ fn answer_lines(edit client: Client, edit connection: Connection) {
 
   claim before Client.flush(_, _) {
     after ask(earlier) returned _ {
-      if earlier is :command(:withdraw(_, _)) { Client.send called }
+      if earlier is :command(:withdraw(_, _)) {
+        Client.send called or Client.takes_replies returned false
+      }
     }
   }
 
