@@ -14,7 +14,8 @@ Send that to a file, because a pipe loses lines if its reader falls 1 MB behind,
 releases 2,000 samples can cause.
 
 SIGTERM or SIGINT stops the server, and ends each wait with `PENDING`. With `--data`, held samples
-stay held, and the log says how many they are. Without it, they're logged as unbracketed.
+stay held, and the log says how many they are. Without it, they're logged as unbracketed, but a
+second Ctrl-C during the shutdown can end the server before it logs them.
 A hang-up (SIGHUP) changes nothing, so runs, connections and waits all go on when its terminal is
 closed. If the log was going to that terminal, its later lines are lost.
 
@@ -132,11 +133,18 @@ memory is too short, the server says which and exits with 1, without listening. 
 as it was. A server from before `WITHDRAW` takes a saved withdrawal for damage.
 
 **Memory.** The limit is `STET_MEMORY`, as in `STET_MEMORY=2G`, or else the container's or the
-machine's. A server that filled its memory starts again with the same limit. With a lower one, it starts
-if it could have taken those runs itself, or if they leave room for their longest list and the widest
+machine's. `FORGET` may free much less memory than its run took, if another run's scans arrived among
+its own.
+
+**Starting with less memory.** A server that filled its memory starts again with the same limit. With a
+lower one, it starts if it could have taken those runs itself, or if they leave room for their longest list and the widest
 result. It may then refuse scans until a run is forgotten. Otherwise it says `memory is too short`,
 and nothing that was saved is lost. Forgotten runs don't count, but a start that has to leave them out
 reads the folder twice more.
+
+A start judges memory by an estimate. With a very low limit it can listen, and then fail on a long
+list. That was seen at 26 MB, with 60,000 samples whose names had 64 characters. A higher limit is the
+cure.
 
 **Space.** The data is rewritten without the forgotten runs each time it has grown by 4 MiB, or has
 doubled if that's more. So `FORGET` doesn't free disk space at once. A rewrite needs room for a copy
