@@ -130,6 +130,26 @@ test "a blank that's more than the run's gap after the last is refused, and isn'
   })
 }
 
+test "a request that's wrong in several ways gets the first reason" {
+  with_saving_server(() => {
+    expect_replies([
+      ("OPEN e 2 100", "OK"),
+      ("BLANK e 50 1 1", "OK 0"),
+      ("SAMPLE e a 60 5 5", "OK"),
+      ("SAMPLE e a 10 5", "ERR sample_exists"),
+      ("SAMPLE e b 10 5", "ERR wrong_channels"),
+      ("BLANK e 50 1", "ERR wrong_channels"),
+      ("FORGET e", "ERR run_open"),
+      ("CLOSE e", "OK 1"),
+      ("CLOSE e", "OK 0"),
+      ("SAMPLE e a 70 5 5", "ERR sample_exists"),
+      ("SAMPLE e b 10 5", "ERR run_closed"),
+      ("RESULT e b", "ERR no_such_sample"),
+      ("RESULT e a 3600001", "ERR bad_wait"),
+    ])
+  })
+}
+
 test "a blank only affects its own run" {
   with_server(() => {
     hold_sample()
@@ -223,6 +243,15 @@ test "a bad argument leaves the connection open, and a line that isn't a command
     expect reply.bytes() == "ERR unknown_command that isn't a command\n"
     expect reply.is_closed()
     expect send("b", "OPEN r 1\r") == "OK"
+  })
+}
+
+test "a tab separates words, and a command in lower case ends the connection" {
+  with_saving_server(() => {
+    reply = write_bytes("a", "OPEN\tt 1\r\n\r\nBLANK t 0 2\r\nruns\r\nCLOSE t\r\n", 1s)
+    expect reply.bytes() == "OK\nOK 0\nERR unknown_command that isn't a command\n"
+    expect reply.is_closed()
+    expect send("b", "LIST t") == "LIST open 0"
   })
 }
 
@@ -516,6 +545,31 @@ test "each blank, correction and flag is logged once, however often it's asked f
       `info: corrected run="r" sample="s" time=50 raw="100" before=0 after=100 correction="4"`,
       `info: corrected run="r" sample="t" time=100 raw="9" before=100 after=100 correction="6"`,
       `warn: unbracketed run="r" sample="u" time=101 raw="8"`,
+    ]
+  })
+}
+
+test "the log has a blank before the samples that it releases, and a withdrawal in its place" {
+  with_saving_server(() => {
+    since = checkpoint()
+    expect_replies([
+      ("OPEN c 1", "OK"),
+      ("SAMPLE c a 1 9", "OK"),
+      ("BLANK c 2 3", "OK 1"),
+      ("SAMPLE c b 2 9", "OK"),
+      ("BLANK c 4 1", "OK 0"),
+      ("WITHDRAW c 4", "OK"),
+      ("SAMPLE c d 3 9", "OK"),
+      ("CLOSE c", "OK 1"),
+      ("FORGET c", "OK"),
+    ])
+    expect scan_lines(since) == [
+      `info: blank run="c" time=2 drift="3"`,
+      `warn: unbracketed run="c" sample="a" time=1 raw="9"`,
+      `info: corrected run="c" sample="b" time=2 raw="9" before=2 after=2 correction="3"`,
+      `info: blank run="c" time=4 drift="1"`,
+      `info: withdrawn run="c" time=4`,
+      `warn: unbracketed run="c" sample="d" time=3 raw="9"`,
     ]
   })
 }

@@ -71,6 +71,22 @@ def an_unknown_command_still_ends_such_a_batch():
             client.expect("RESULT u s1000", "CORRECTED 0 2000 97")
 
 
+def a_wait_holds_up_such_a_batch_and_a_last_line_with_no_ending_is_dropped():
+    with server(is_new=True) as (_, client):
+        with Client() as script:
+            warning = warning_about(script)
+            lines = ["OPEN g 1", "BLANK g 0 2", "SAMPLE g a 5 10", "RESULT g a 60000"]
+            script.socket.sendall("\n".join([*lines, "SAMPLE g b 15 10", "CLOSE g"]).encode())
+        wait_for_reply(client, "LIST g", "LIST open 0 a:held")
+        time.sleep(1)
+        client.expect("LIST g", "LIST open 0 a:held")
+
+        client.expect("BLANK g 10 4", "OK 1")
+        wait_for_log(warning)
+        client.expect("LIST g", "LIST open 10 a:corrected b:held")
+        assert count_logged("warn: ") == 1
+
+
 def a_longer_batch_skips_nothing_and_is_whole_if_its_replies_are_read():
     for has_data in (True, False):
         count = MAX_SAMPLES if IS_SLOW or not has_data else 10_000
@@ -193,6 +209,7 @@ def however_its_sender_leaves_a_batch_does_what_it_would_have():
 run_checks(
     a_batch_is_carried_out_though_its_sender_has_gone,
     an_unknown_command_still_ends_such_a_batch,
+    a_wait_holds_up_such_a_batch_and_a_last_line_with_no_ending_is_dropped,
     a_longer_batch_skips_nothing_and_is_whole_if_its_replies_are_read,
     no_reply_is_worked_out_for_a_sender_that_has_gone,
     sending_a_killed_batch_again_brings_back_no_withdrawn_blank,

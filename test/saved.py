@@ -108,6 +108,30 @@ def a_full_server_withdraws_its_blanks_and_they_stay_gone():
     assert count_logged("info: withdrawn ") == blanks - 1
 
 
+def a_rewrite_keeps_samples_that_arrived_out_of_order():
+    with server(is_new=True) as (_, client):
+        client.expect("OPEN r 1", "OK")
+        client.expect("BLANK r 0 0", "OK 0")
+        client.expect("SAMPLE r z 30 50", "OK")
+        client.expect("SAMPLE r a 10 50", "OK")
+        client.expect("BLANK r 20 4", "OK 1")
+        client.expect("SAMPLE r m 20 50", "OK")
+        client.expect("BLANK r 40 8", "OK 1")
+        client.expect("SAMPLE r k 45 50", "OK")
+
+        # This run is large enough for a rewrite.
+        client.expect(f"OPEN wide {MAX_CHANNELS}", "OK")
+        for n in range(200):
+            client.expect(f"SAMPLE wide s{n} 0" + " 123456.654321" * MAX_CHANNELS, "OK")
+
+    with server() as (_, client):
+        client.expect("LIST r", "LIST open 40 z:corrected a:corrected m:corrected k:held")
+        client.expect("RESULT r a", "CORRECTED 0 20 48")
+        client.expect("RESULT r m", "CORRECTED 20 20 46")
+        client.expect("RESULT r z", "CORRECTED 20 40 44")
+        assert client.ask("WITHDRAW r 40").startswith("ERR blank_in_use ")
+
+
 def forgotten_runs_do_not_pile_up_between_restarts():
     with server(is_new=True) as (_, client):
         assert client.ask_all(["OPEN kept 1", "SAMPLE kept s 5 9"]) == ["OK", "OK"]
@@ -185,6 +209,7 @@ run_checks(
     a_full_server_starts_again_in_the_same_memory,
     a_blank_is_withdrawn_from_a_folder_that_an_earlier_server_wrote,
     a_full_server_withdraws_its_blanks_and_they_stay_gone,
+    a_rewrite_keeps_samples_that_arrived_out_of_order,
     forgotten_runs_do_not_pile_up_between_restarts,
     no_kill_loses_a_scan_that_was_answered,
     changes_are_taken_again_once_the_file_may_grow,

@@ -109,9 +109,26 @@ def forgotten_runs_need_no_memory_and_a_start_stays_within_its_limit():
             client.ask("OPEN later 1")
 
 
+def a_name_that_was_forgotten_twice_keeps_its_last_run_in_little_memory():
+    with server("1G", is_new=True) as (_, client):
+        client.expect(f"OPEN n {MAX_CHANNELS}", "OK")
+        assert set(client.ask_all(f"SAMPLE n s{n} 1{ONES}" for n in range(1500))) == {"OK"}
+        assert client.ask_all(["CLOSE n", "FORGET n"]) == ["OK 1500", "OK"]
+        assert client.ask_all(["OPEN n 1", "SAMPLE n a 5 9"]) == ["OK", "OK"]
+        assert client.ask_all(["CLOSE n", "FORGET n"]) == ["OK 1", "OK"]
+        assert client.ask_all(["OPEN n 2", "SAMPLE n b 5 1 2"]) == ["OK", "OK"]
+
+    with server("32M") as (_, client):
+        client.expect("RUNS", "RUNS n")
+        client.expect("LIST n", "LIST open - b:held")
+        client.expect("BLANK n 5 1 1", "OK 1")
+        client.expect("RESULT n b", "CORRECTED 5 5 0 1")
+
+
 run_checks(
     a_start_with_too_little_memory_says_so_and_loses_nothing,
     a_server_that_was_full_of_samples_starts_again_and_takes_their_blank,
     a_full_server_starts_again_and_with_less_memory_serves_or_says_so,
     forgotten_runs_need_no_memory_and_a_start_stays_within_its_limit,
+    a_name_that_was_forgotten_twice_keeps_its_last_run_in_little_memory,
 )
