@@ -4,8 +4,10 @@ import bytes
 import io
 import logging
 import server/wal
-import ./lab { Command, Lab }
+import ./command { Command }
+import ./lab { Lab }
 import ./memory { Gauge }
+import ./rewrite
 import ./run_log
 import ./scan { Name }
 
@@ -139,7 +141,9 @@ pub fn Folder.save(edit self, command: Command) {
 // every command that has been saved.
 pub fn Folder.compact_if_due(edit self, lab: Lab) {
   if not @journal.is_ok() { return }
-  @journal.checkpoint_if_due(put => lab.each_command(command => put(bytes.encode(command))))
+  @journal.checkpoint_if_due(put => {
+    rewrite.each_command(lab.runs, command => put(bytes.encode(command)))
+  })
 }
 
 // Returns the command that a restart might apply though the lab hasn't, if it still can't be

@@ -1,8 +1,8 @@
 // All of the server's runs, and what each command does to them. Nothing here waits.
 must only panic explicitly
 
-import bytes { Bytes }
 import server/config
+import ./command { Command }
 import ./folder { Folder }
 import ./listing
 import ./memory { BlankRoom }
@@ -12,23 +12,13 @@ import ./run {
   reports, withdraws_blank,
 }
 import ./run_log
-import ./scan { ChannelCount, Gap, Name, Scan, Time }
+import ./scan { Name }
 
 // This bounds how long one blank or close can keep the other connections waiting.
 const max_samples = 100_000
 
 // A list of up to this many bytes fits in the memory that's allowed for its connection.
 const max_short_list_size = 64 << 10
-
-pub type Command =
-  | open(run: Name, channels: ChannelCount, gap: Gap?)
-  | sample(run: Name, sample: Name, scan: Scan)
-  | blank(run: Name, scan: Scan)
-  | close(run: Name)
-  | forget(run: Name)
-  | withdraw(run: Name, time: Time)
-
-pub Command is Bytes
 
 // What RUNS and LIST ask for.
 pub type Listing = runs | samples(run: Name)
@@ -43,7 +33,7 @@ pub type Reply =
 
 spec fn Reply.is_taken(self) -> Bool { self is not :refused(_) | :in_doubt }
 
-pub type Lab { runs: Map<Name, Run> = Map(), blank_room: BlankRoom = BlankRoom() }
+pub type Lab { pub readonly runs: Map<Name, Run> = Map(), blank_room: BlankRoom = BlankRoom() }
   // Whatever is done to the lab, a run keeps its history until it's closed and forgotten.
   // `run_to_edit` only lends a run to another method, which then has to prove this.
   claim every method except [run_to_edit] {
@@ -234,55 +224,9 @@ pub fn Lab.restore(edit self, take command: Command) {
   _ = @apply(command)
 }
 
-// Passes on commands that give an empty lab these runs, one at a time so as to need little memory.
-pub fn Lab.each_command(self, give: fn(Command)) {
-  for name, run in @runs {
-    give(:open(name, run.channels, run.gap))
-
-    // A blank goes as soon as it would make no later sample too early. It takes longer the more
-    // samples it follows, and this way it follows no more than it first did.
-    var given = 0
-    for at, earliest in earliest_times(run) {
-      while given < run.blanks.size and run.blanks[given].time <= earliest {
-        give(:blank(name, run.blanks[given]))
-        given += 1
-      }
-
-      give(:sample(name, run.samples.key_at(at), run.samples.value_at(at).scan))
-    }
-
-    for blank in run.blanks[given..] { give(:blank(name, blank)) }
-    if run.is_closed { give(:close(name)) }
-  }
-}
-
-// Returns, for each sample, the earliest time of it and those that arrived after it.
-fn earliest_times(run: Run) -> List<Time> {
-  claim result.size == run.samples.size
-
-  var times = List.filled_by(run.samples.size, at => run.samples.value_at(at).scan.time)
-  for at in reverse 1..times.size { times[at - 1] = min(times[at - 1], times[at]) }
-  times
-}
-
 // Closing a closed run has nothing to save, so it succeeds even on a full disk.
 fn Lab.is_already_done(self, command: Command) -> Bool {
   command is :close(name) and @runs.get(name) is some(run) and run.is_closed
-}
-
-pub fn Command.target(self) -> Name {
-  match self {
-    :open(name, _, _) | :sample(name, _, _) | :blank(name, _) => name
-    :close(name) | :forget(name) | :withdraw(name, _) => name
-  }
-}
-
-// This is kept apart from `target`, so that a slip there can't change the claims too.
-spec fn Command.run_name(self) -> Name {
-  match self {
-    :open(name, _, _) | :sample(name, _, _) | :blank(name, _) => name
-    :close(name) | :forget(name) | :withdraw(name, _) => name
-  }
 }
 
 // The limit is README.md's, and is written out so that a slip in `max_samples` can't move it.

@@ -1,7 +1,7 @@
 // How the memory limit is shared out.
 import runtime
 import server/config
-import ./lab { Command }
+import ./command { Command }
 import ./scan { Scan }
 
 // Blanks may use this much more memory than samples, so that what's held can still be corrected

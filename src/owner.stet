@@ -3,8 +3,9 @@
 import tasks
 import server/listener
 import server/mailbox
+import ./command { Command }
 import ./folder { Folder }
-import ./lab { Command, Lab, Listing, Reply }
+import ./lab { Lab, Listing, Reply }
 import ./run_log
 import ./scan { Name }
 

@@ -1,5 +1,6 @@
 // Turns a line into a request, and a reply into a line. README.md lists the commands.
-import ./lab { Command, Reply }
+import ./command { Command }
+import ./lab { Reply }
 import ./owner { Request }
 import ./refusal { Refusal }
 import ./rounding

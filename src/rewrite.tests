@@ -1,3 +1,6 @@
+import ./lab { Lab }
+import ./scan { Gap, Scan }
+
 // With so few names and times, commands often meet the same run, tie or come out of order.
 type SmallTime = Int where 0 <= it <= 9
 
@@ -26,7 +29,7 @@ test "a lab's commands rebuild it exactly, with its samples in order" (steps: Li
     }
 
     var rebuilt = Lab()
-    lab.each_command(given => rebuilt.restore(given) catch refusal { panic(refusal.name) })
+    each_command(lab.runs, given => rebuilt.restore(given) catch refusal { panic(refusal.name) })
     expect rebuilt == lab and rebuilt.list(:samples(name)) == lab.list(:samples(name))
   }
 }
