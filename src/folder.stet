@@ -6,6 +6,7 @@ import logging
 import server/wal
 import ./command { Command }
 import ./lab { Lab }
+import ./listing
 import ./memory { Gauge }
 import ./rewrite
 import ./run_log
@@ -89,7 +90,7 @@ type Loader {
 }
 
 fn Loader.has_succeeded(self, lab: Lab) -> Bool {
-  not @has_run_out and @gauge.can_serve(lab.longest_list_size())
+  not @has_run_out and @gauge.can_serve(listing.longest_size(lab.runs))
 }
 
 fn load_kept_runs(path: Path, edit lab: Lab) -> Loader {

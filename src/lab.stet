@@ -4,7 +4,7 @@ must only panic explicitly
 import server/config
 import ./command { Command }
 import ./folder { Folder }
-import ./listing
+import ./listing { Listing }
 import ./memory { BlankRoom }
 import ./refusal { Refusal }
 import ./run {
@@ -16,12 +16,6 @@ import ./scan { Name }
 
 // This bounds how long one blank or close can keep the other connections waiting.
 const max_samples = 100_000
-
-// A list of up to this many bytes fits in the memory that's allowed for its connection.
-const max_short_list_size = 64 << 10
-
-// What RUNS and LIST ask for.
-pub type Listing = runs | samples(run: Name)
 
 pub type Reply =
   | done
@@ -77,19 +71,6 @@ pub fn Lab.result(self, name: Name, sample: Name) -> Reply {
   outcome = run.outcome(sample) catch refusal { return :refused(refusal) }
   :outcome(outcome)
 }
-
-// Whether scans would still have room while this list waits for its client to read it, and one more
-// list of its size does too.
-pub fn Lab.has_room_to_list(self, wanted: Listing) -> Bool {
-  size = match wanted {
-    :runs => listing.runs_size(@runs)
-    :samples(name) => listing.samples_size(@runs.get(name) else return true)
-  }
-
-  size <= max_short_list_size or config.has_memory_for_growth(memory.kept_for_blanks + 3 * size)
-}
-
-pub fn Lab.longest_list_size(self) -> Size { listing.longest_size(@runs) }
 
 pub fn Lab.list(self, wanted: Listing) -> Reply {
   claim if wanted is :samples(name) {
@@ -200,14 +181,8 @@ pub fn Lab.handle(edit self, take command: Command, edit folder: Folder?) -> Rep
     }
   }
 
-  // A new run can make the table of runs grow by megabytes, so the room has to be measured afresh.
-  // All of it has just been found free, whatever the connections hold.
-  if command is :open(_, _, _) { @blank_room = BlankRoom() }
-  if command is :blank(name, scan) {
-    @blank_room.spend(scan)
-    run_log.blank(name, scan)
-  }
-
+  @blank_room.charge(command)
+  if command is :blank(name, scan) { run_log.blank(name, scan) }
   if command is :withdraw(name, time) { run_log.withdrawal(name, time) }
   @apply_and_log(command)
 }
@@ -264,7 +239,7 @@ fn Lab.check(self, command: Command) {
 
   if command is :open(name, _, _) {
     if @runs.has(name) { fail Refusal.run_exists }
-    return check_memory(memory.kept_for_blanks)
+    return @check_memory(command)
   }
 
   run = @runs.get(command.target()) else fail Refusal.no_such_run
@@ -272,13 +247,13 @@ fn Lab.check(self, command: Command) {
     :sample(_, sample, scan) => {
       if not run.samples.has(sample) {
         if run.samples.size >= max_samples { fail Refusal.run_full }
-        check_memory(memory.kept_for_blanks)
+        @check_memory(command)
       }
 
       run.check_sample(sample, scan)
     }
     :blank(_, scan) => {
-      if not @blank_room.fits(scan) { check_memory(0) }
+      @check_memory(command)
       run.check_blank(scan)
     }
     :withdraw(_, time) => run.check_withdrawal(time)
@@ -320,8 +295,8 @@ fn Lab.apply(edit self, take command: Command) -> List<Name> {
   }
 }
 
-fn check_memory(spare_bytes: Size) {
-  if not config.has_memory_for_growth(spare_bytes) { fail Refusal.server_full }
+fn Lab.check_memory(self, command: Command) {
+  if not @blank_room.admits(command) { fail Refusal.server_full }
 }
 
 fn Lab.forget(edit self, name: Name) {

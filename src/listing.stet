@@ -3,6 +3,9 @@
 import ./run { Run, Status }
 import ./scan { Name }
 
+// What RUNS and LIST ask for.
+pub type Listing = runs | samples(run: Name)
+
 pub fn runs_line(runs: Map<Name, Run>) -> Text {
   var positions = List.filled_by(runs.size, at => at)
   positions.sort_with((a, b) => runs.key_at(a) < runs.key_at(b))
@@ -60,6 +63,14 @@ table word(status: Status) -> Str {
   :unbracketed     => "unbracketed"
 }
 
+// Returns about the most bytes that the list can have, which is 0 if there's no such run.
+pub fn size_of(runs: Map<Name, Run>, wanted: Listing) -> Size {
+  match wanted {
+    :runs => runs_size(runs)
+    :samples(name) => samples_size(runs.get(name) else return 0)
+  }
+}
+
 // Returns about the most bytes that any of the lists can have.
 pub fn longest_size(runs: Map<Name, Run>) -> Size {
   var most = runs_size(runs)
@@ -68,9 +79,9 @@ pub fn longest_size(runs: Map<Name, Run>) -> Size {
 }
 
 // These two return the most bytes that can follow a line's first words.
-pub fn runs_size(runs: Map<Name, Run>) -> Size { size_of_names(runs, " ".size) }
+fn runs_size(runs: Map<Name, Run>) -> Size { size_of_names(runs, " ".size) }
 
-pub fn samples_size(run: Run) -> Size { size_of_names(run.samples, " :unbracketed".size) }
+fn samples_size(run: Run) -> Size { size_of_names(run.samples, " :unbracketed".size) }
 
 fn size_of_names<T>(named: Map<Name, T>, bytes_beside_each: Size) -> Size {
   var size: Size = "\n".size

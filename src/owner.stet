@@ -5,7 +5,9 @@ import server/listener
 import server/mailbox
 import ./command { Command }
 import ./folder { Folder }
-import ./lab { Lab, Listing, Reply }
+import ./lab { Lab, Reply }
+import ./listing { Listing }
+import ./memory
 import ./run_log
 import ./scan { Name }
 
@@ -71,7 +73,7 @@ pub fn serve(max_waiters: Size, edit lab: Lab, edit folder: Folder?) {
         :command(command) => Requests.reply(ticket, lab.handle(command, edit folder))
         :result(run, sample, wait) =>
           answer_or_keep(edit waiters, max_waiters, lab, ticket, run, sample, wait)
-        :list(wanted) if not lab.has_room_to_list(wanted) =>
+        :list(wanted) if not memory.has_room_for_list(listing.size_of(lab.runs, wanted)) =>
           Requests.reply(ticket, :refused(:server_full))
         :list(wanted) | :list_in_turn(wanted) => Requests.reply(ticket, lab.list(wanted))
       }

@@ -6,7 +6,8 @@ import sockets
 import tasks
 import server/listener { Connection }
 import ./client { Client, max_line_size }
-import ./lab { Listing, Reply }
+import ./lab { Reply }
+import ./listing { Listing }
 import ./owner { Request }
 import ./protocol
 
