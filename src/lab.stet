@@ -29,18 +29,24 @@ spec fn Reply.is_taken(self) -> Bool { self is not :refused(_) | :in_doubt }
 
 pub type Lab { pub readonly runs: Map<Name, Run> = Map(), blank_room: BlankRoom = BlankRoom() }
   // Whatever is done to the lab, a run keeps its history until it's closed and forgotten.
-  // `run_to_edit` only lends a run to another method, which then has to prove this.
-  claim every method except [run_to_edit] {
+  claim every method {
     every name, was in old @runs {
       if @runs.get(name) is some(now) { keeps_history(was, now) } else { was.is_closed }
     }
   }
 
+  // No sample is discarded before it has been released.
+  claim every method {
+    every name, was in old @runs {
+      @runs.has(name) or every _, sample in was.samples { sample.status is not :held }
+    }
+  }
+
   // Only a command can use up the room for blanks.
-  claim every method except [run_to_edit, handle] { @blank_room.bytes >= old @blank_room.bytes }
+  claim every method except [handle] { @blank_room.bytes >= old @blank_room.bytes }
 
   // Only a command can take a blank away, and `carries_out` says which.
-  claim every method except [run_to_edit, handle, restore, apply_and_log, apply] {
+  claim every method except [handle, restore, apply_and_log, apply] {
     every name, was in old @runs {
       if @runs.get(name) is some(now) { keeps_blanks(was, now) }
     }
@@ -196,6 +202,7 @@ pub fn Lab.restore(edit self, take command: Command) {
     other == (old command).run_name() or identical(@runs.get(other), (old @runs).get(other))
   }
 
+  @check_target(command)
   _ = @apply(command)
 }
 
@@ -218,6 +225,15 @@ spec fn Lab.allows(self, command: Command) -> Bool {
   }
 }
 
+// `OPEN` needs a free name, `FORGET` a closed run, and the others a run.
+spec fn Lab.has_target(self, command: Command) -> Bool {
+  match command {
+    :open(name, _, _) => not @runs.has(name)
+    :forget(name) => @runs.get(name) is some(run) and run.is_closed
+    else => @runs.has(command.run_name())
+  }
+}
+
 // Whether the run that the command names was changed as it asks, and in no other way.
 spec fn carries_out(command: Command, before: Lab, after: Lab) -> Bool {
   name = command.run_name()
@@ -237,29 +253,35 @@ spec fn carries_out(command: Command, before: Lab, after: Lab) -> Bool {
 fn Lab.check(self, command: Command) {
   claim fails == (not @allows(command) or config.has_memory_for_growth returned false)
 
-  if command is :open(name, _, _) {
-    if @runs.has(name) { fail Refusal.run_exists }
-    return @check_memory(command)
-  }
-
-  run = @runs.get(command.target()) else fail Refusal.no_such_run
+  @check_target(command)
+  @check_room(command)
   match command {
-    :sample(_, sample, scan) => {
-      if not run.samples.has(sample) {
-        if run.samples.size >= max_samples { fail Refusal.run_full }
-        @check_memory(command)
-      }
-
-      run.check_sample(sample, scan)
-    }
-    :blank(_, scan) => {
-      @check_memory(command)
-      run.check_blank(scan)
-    }
-    :withdraw(_, time) => run.check_withdrawal(time)
-    :forget(_) => if not run.is_closed { fail Refusal.run_open }
-    :open(_, _, _) | :close(_) => {}
+    :sample(name, sample, scan) => @runs[name].check_sample(sample, scan)
+    :blank(name, scan) => @runs[name].check_blank(scan)
+    :withdraw(name, time) => @runs[name].check_withdrawal(time)
+    :open(_, _, _) | :close(_) | :forget(_) => {}
   }
+}
+
+fn Lab.check_target(self, command: Command) {
+  claim succeeds == @has_target(command)
+
+  match @runs.get(command.target()) {
+    none => if command is not :open(_, _, _) { fail Refusal.no_such_run }
+    some(run) => {
+      if command is :open(_, _, _) { fail Refusal.run_exists }
+      if command is :forget(_) and not run.is_closed { fail Refusal.run_open }
+    }
+  }
+}
+
+fn Lab.check_room(self, command: Command) {
+  if command is :sample(name, sample, _) and @runs.get(name) is some(run) {
+    if run.samples.has(sample) { return }  // It has to get `sample_exists`, even with no room.
+    if run.samples.size >= max_samples { fail Refusal.run_full }
+  }
+
+  if not @blank_room.admits(command) { fail Refusal.server_full }
 }
 
 fn Lab.apply_and_log(edit self, take command: Command) -> Reply {
@@ -273,44 +295,20 @@ fn Lab.apply_and_log(edit self, take command: Command) -> Reply {
   if has_count { :released(released.size) } else { :done }
 }
 
-// Returns the names of the samples that the command releases.
+// Returns the names of the samples that the command releases. Fails if it breaks a rule of its run.
 fn Lab.apply(edit self, take command: Command) -> List<Name> {
+  proved require @has_target(command)
+
   match take command {
-    :open(name, channels, gap) => {
-      if @runs.has(name) { fail Refusal.run_exists }
-      @runs[name] = Run(channels, gap)
-      []
-    }
-    :sample(name, sample, scan) => @run_to_edit(name).add_sample(sample, scan)
-    :blank(name, scan) => @run_to_edit(name).add_blank(scan)
-    :withdraw(name, time) => {
-      @run_to_edit(name).withdraw_blank(time)
-      []
-    }
-    :close(name) => @run_to_edit(name).close()
-    :forget(name) => {
-      @forget(name)
-      []
-    }
-  }
-}
-
-fn Lab.check_memory(self, command: Command) {
-  if not @blank_room.admits(command) { fail Refusal.server_full }
-}
-
-fn Lab.forget(edit self, name: Name) {
-  claim succeeds == ((old @runs).get(name) is some(run) and run.is_closed)
-  claim if succeeds { not @runs.has(name) }
-
-  // No sample is discarded before it has been released.
-  claim every other, run in old @runs {
-    @runs.has(other) or every _, sample in run.samples { sample.status is not :held }
+    :open(name, channels, gap) => @runs[name] = Run(channels, gap)
+    :sample(name, sample, scan) => return @runs[name].add_sample(sample, scan)
+    :blank(name, scan) => return @runs[name].add_blank(scan)
+    :withdraw(name, time) => @runs[name].withdraw_blank(time)
+    :close(name) => return @runs[name].close()
+    :forget(name) => _ = @runs.swap_remove(name)
   }
 
-  run = @runs.get(name) else fail Refusal.no_such_run
-  if not run.is_closed { fail Refusal.run_open }
-  @runs.swap_remove(name)
+  []
 }
 
 pub fn Lab.close_all(edit self) {
@@ -341,9 +339,4 @@ pub fn Lab.held_count(self) -> Int {
   }
 
   count
-}
-
-fn Lab.run_to_edit(edit self, name: Name) -> edit Run fails Refusal {
-  edit run = @runs.get(name) else fail Refusal.no_such_run
-  run
 }
