@@ -12,6 +12,7 @@ import semaphore
 import tasks
 import server/listener
 import server/mailbox
+import ./change
 import ./folder { Folder, usual_min_growth }
 import ./lab { Lab }
 import ./owner
@@ -19,11 +20,12 @@ import ./run_log
 import ./talk
 
 // These two prove what they give the log, so nothing else may give it these lines.
-claim never uses run_log.blank except [Lab.handle]
-claim never uses run_log.withdrawal except [Lab.handle]
-claim never uses run_log.releases except [Lab.handle, Lab.close_all]
+claim never uses run_log.blank except [Lab.carry_out]
+claim never uses run_log.withdrawal except [Lab.carry_out]
+claim never uses run_log.releases except [Lab.carry_out, Lab.close_all]
 
 // Only a start may change the runs without saving or logging the change.
+claim never uses Lab.carry_out except [change.handle]
 claim never uses Lab.restore except [Folder.open]
 
 data Options is cli.Cli {

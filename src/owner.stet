@@ -3,11 +3,13 @@
 import tasks
 import server/listener
 import server/mailbox
+import ./change
 import ./command { Command }
 import ./folder { Folder }
-import ./lab { Lab, Reply }
+import ./lab { Lab }
 import ./listing { Listing }
 import ./memory
+import ./reply { Reply }
 import ./run_log
 import ./scan { Name }
 
@@ -33,7 +35,7 @@ pub fn serve(max_waiters: Size, edit lab: Lab, edit folder: Folder?) {
   claim Lab.new never called  // Starting again with an empty lab would lose every run.
 
   // Each request is passed on as it was received.
-  claim before Lab.handle(_, command, _) {
+  claim before change.handle(command, _, _) {
     last mailbox.receive<Request, Reply> returned some((_, request))
       and request == :command(command)
   }
@@ -51,11 +53,11 @@ pub fn serve(max_waiters: Size, edit lab: Lab, edit folder: Folder?) {
 
   // Unless the runs are saved, it ends by flagging what's held, and takes no command after that.
   claim if old folder is none { Lab.close_all called } else { Lab.close_all never called }
-  claim before Lab.handle(_, _, _) { not Lab.close_all called }
+  claim before change.handle(_, _, _) { not Lab.close_all called }
 
   // No command, such as one that forgets the run, comes between a release and its waiters.
-  claim before Lab.handle(_, _, _) {
-    after Lab.handle(_, _, _) returned _ { answer_waiters called }
+  claim before change.handle(_, _, _) {
+    after change.handle(_, _, _) returned _ { answer_waiters called }
   }
 
   claim before answer_waiters(waiting, _) { waiting.size <= max_waiters }
@@ -70,7 +72,7 @@ pub fn serve(max_waiters: Size, edit lab: Lab, edit folder: Folder?) {
       is_unanswerable = is_in_doubt(request, lab, edit folder)
       match take request {
         _ if is_unanswerable => Requests.reply(ticket, :in_doubt)
-        :command(command) => Requests.reply(ticket, lab.handle(command, edit folder))
+        :command(command) => Requests.reply(ticket, change.handle(command, edit lab, edit folder))
         :result(run, sample, wait) =>
           answer_or_keep(edit waiters, max_waiters, lab, ticket, run, sample, wait)
         :list(wanted) if not memory.has_room_for_list(listing.size_of(lab.runs, wanted)) =>

@@ -1,8 +1,8 @@
 // Turns a line into a request, and a reply into a line. README.md lists the commands.
 import ./command { Command }
-import ./lab { Reply }
 import ./owner { Request }
 import ./refusal { Refusal }
+import ./reply { Reply }
 import ./rounding
 import ./scan { ChannelCount, Gap, Intensity, Name, Scan, Time }
 

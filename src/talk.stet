@@ -6,10 +6,10 @@ import sockets
 import tasks
 import server/listener { Connection }
 import ./client { Client, max_line_size }
-import ./lab { Reply }
 import ./listing { Listing }
 import ./owner { Request }
 import ./protocol
+import ./reply { Reply }
 
 pub const options: listener.Options = listener.Options {
   idle_timeout: 24h,  // An instrument may stay connected between scans, and overnight.
