@@ -2,16 +2,17 @@
 import ./command { Command }
 import ./folder { Folder }
 import ./lab { Lab, carries_out }
-import ./reply { Reply }
+import ./reply { Answer }
 
-spec fn is_taken(reply: Reply) -> Bool { reply is not :refused(_) | :in_doubt }
+spec fn is_taken(answer: Answer) -> Bool { answer is :reply(reply) and reply is not :refused(_) }
 
 // With a folder, this waits for the disk.
-pub fn handle(take command: Command, edit lab: Lab, edit folder: Folder?) -> Reply {
+pub fn handle(take command: Command, edit lab: Lab, edit folder: Folder?) -> Answer {
   // A command is taken exactly when it passes the check and saving it doesn't fail.
   claim Lab.check(old lab, old command) called and Lab.check.calls.size == 1
-  claim (result is :refused(refusal) and refusal is not :not_saved) == Lab.check failed
-  claim (result is :refused(:not_saved) | :in_doubt) == Folder.save failed
+  claim (result is :reply(:refused(refusal)) and refusal is not :not_saved) == Lab.check failed
+  claim (result is :reply(:refused(:not_saved)) | :no_reply(:in_doubt)) == Folder.save failed
+  claim result is not :no_reply(:ask_in_turn)
 
   // It's then carried out once, which is the only change and gives the reply.
   claim if is_taken(result) {
@@ -22,7 +23,9 @@ pub fn handle(take command: Command, edit lab: Lab, edit folder: Folder?) -> Rep
 
   claim Lab.carry_out.calls.size == if is_taken(result) { 1 } else { 0 }
   claim before Lab.carry_out(was, given) { identical(was, old lab) and given == old command }
-  claim every Lab.carry_out(now, _) returned reply { identical(now, lab) and result == reply }
+  claim every Lab.carry_out(now, _) returned reply {
+    identical(now, lab) and result == :reply(reply)
+  }
 
   // With a folder, a change is saved before it's made or logged. Nothing else is saved.
   claim (folder is none) == (old folder is none)
@@ -38,14 +41,14 @@ pub fn handle(take command: Command, edit lab: Lab, edit folder: Folder?) -> Rep
       and Lab.carry_out never called
   }
 
-  lab.check(command) catch refusal { return :refused(refusal) }
+  lab.check(command) catch refusal { return :reply(:refused(refusal)) }
   if edit folder is some(open_folder) and not is_already_done(command, lab) {
     open_folder.save(command) catch failure {
-      return if failure is :in_doubt { :in_doubt } else { :refused(:not_saved) }
+      return if failure is :in_doubt { :no_reply(:in_doubt) } else { :reply(:refused(:not_saved)) }
     }
   }
 
-  lab.carry_out(command)
+  :reply(lab.carry_out(command))
 }
 
 // Closing a closed run has nothing to save, so it succeeds even on a full disk.

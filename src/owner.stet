@@ -9,7 +9,7 @@ import ./folder { Folder }
 import ./lab { Lab }
 import ./listing { Listing }
 import ./memory
-import ./reply { Reply }
+import ./reply { Answer }
 import ./run_log
 import ./scan { Name }
 
@@ -19,16 +19,16 @@ const shutdown_check_interval = 500ms
 pub type Request =
   | command(Command)
   | result(run: Name, sample: Name, wait: Duration)
-  | list(Listing)          // This gets `server_full` if the list would crowd out scans.
+  | list(Listing)          // This gets `ask_in_turn` if the list would crowd out scans.
   | list_in_turn(Listing)  // This doesn't, so only one connection at a time may ask it.
 
-pub shared port Requests = mailbox.Mailbox<Request, Reply>
+pub shared port Requests = mailbox.Mailbox<Request, Answer>
 
 pub data State { lab: Lab = Lab(), folder: Folder? = none }
 
 data Waiter { ticket: mailbox.Ticket, run: Name, sample: Name, deadline: MonotonicTime }
 
-pub fn ask(take request: Request) -> Reply { mailbox.call(Requests, request) }
+pub fn ask(take request: Request) -> Answer { mailbox.call(Requests, request) }
 
 // Answers requests until it's canceled. At most `max_waiters` of them wait at once.
 pub fn serve(max_waiters: Size, edit lab: Lab, edit folder: Folder?) {
@@ -36,18 +36,18 @@ pub fn serve(max_waiters: Size, edit lab: Lab, edit folder: Folder?) {
 
   // Each request is passed on as it was received.
   claim before change.handle(command, _, _) {
-    last mailbox.receive<Request, Reply> returned some((_, request))
+    last mailbox.receive<Request, Answer> returned some((_, request))
       and request == :command(command)
   }
 
   claim before Lab.list(_, wanted) {
-    last mailbox.receive<Request, Reply> returned some((_, request))
+    last mailbox.receive<Request, Answer> returned some((_, request))
       and (request == :list(wanted) or request == :list_in_turn(wanted))
   }
 
   claim before answer_or_keep(_, limit, _, ticket, run, sample, wait) {
     limit == max_waiters
-      and last mailbox.receive<Request, Reply> returned some(received)
+      and last mailbox.receive<Request, Answer> returned some(received)
       and received == (ticket, :result(run, sample, wait))
   }
 
@@ -71,13 +71,13 @@ pub fn serve(max_waiters: Size, edit lab: Lab, edit folder: Folder?) {
     if take call is some((ticket, request)) {
       is_unanswerable = is_in_doubt(request, lab, edit folder)
       match take request {
-        _ if is_unanswerable => Requests.reply(ticket, :in_doubt)
+        _ if is_unanswerable => Requests.reply(ticket, :no_reply(:in_doubt))
         :command(command) => Requests.reply(ticket, change.handle(command, edit lab, edit folder))
         :result(run, sample, wait) =>
           answer_or_keep(edit waiters, max_waiters, lab, ticket, run, sample, wait)
         :list(wanted) if not memory.has_room_for_list(listing.size_of(lab.runs, wanted)) =>
-          Requests.reply(ticket, :refused(:server_full))
-        :list(wanted) | :list_in_turn(wanted) => Requests.reply(ticket, lab.list(wanted))
+          Requests.reply(ticket, :no_reply(:ask_in_turn))
+        :list(wanted) | :list_in_turn(wanted) => Requests.reply(ticket, :reply(lab.list(wanted)))
       }
     }
 
@@ -118,9 +118,9 @@ fn answer_or_keep(
 ) {
   // A request is answered at once unless it has to wait, and only refused if there's no room to.
   claim if wait <= 0s or lab.result(run, sample) is not :outcome(:pending) {
-    Requests.reply(ticket, lab.result(run, sample)) called and waiters == old waiters
+    Requests.reply(ticket, :reply(lab.result(run, sample))) called and waiters == old waiters
   } else if (old waiters).size >= max_waiters {
-    Requests.reply(ticket, :refused(:too_many_waits)) called and waiters == old waiters
+    Requests.reply(ticket, :reply(:refused(:too_many_waits))) called and waiters == old waiters
   } else {
     Requests.reply never called
       and last Clock.monotonic returned now
@@ -131,9 +131,9 @@ fn answer_or_keep(
 
   reply = lab.result(run, sample)
   if reply is not :outcome(:pending) or wait <= 0s {
-    Requests.reply(ticket, reply)
+    Requests.reply(ticket, :reply(reply))
   } else if waiters.size >= max_waiters {
-    Requests.reply(ticket, :refused(:too_many_waits))
+    Requests.reply(ticket, :reply(:refused(:too_many_waits)))
   } else {
     waiters.push(Waiter { ticket, run, sample, deadline: Clock.monotonic() + wait })
   }
@@ -166,8 +166,8 @@ fn answer_waiters(edit waiters: List<Waiter>, lab: Lab) {
   claim before Requests.reply(ticket, given) {
     any waiter in old waiters {
       ticket == waiter.ticket
-        and given == lab.result(waiter.run, waiter.sample)
-        and (given is not :outcome(:pending)
+        and given == :reply(lab.result(waiter.run, waiter.sample))
+        and (given is not :reply(:outcome(:pending))
           or listener.is_draining returned true
           or (last Clock.monotonic returned time and time >= waiter.deadline))
     }
@@ -187,7 +187,7 @@ fn answer_waiters(edit waiters: List<Waiter>, lab: Lab) {
       if kept < at { waiters.swap(kept, at) }
       kept += 1
     } else {
-      Requests.reply(waiter.ticket, reply)
+      Requests.reply(waiter.ticket, :reply(reply))
     }
   }
 

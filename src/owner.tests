@@ -3,7 +3,7 @@ import ./protocol
 
 // Returns the line's reply, with a refusal cut down to "ERR" and its code.
 fn send(line: Str) -> Text {
-  reply = ask(protocol.parse(line))
+  :reply(reply) = ask(protocol.parse(line)) else panic("there's no disk to fail, and no long list")
   if reply is :refused(refusal) { "ERR {refusal.name}" } else { protocol.format(reply).trim_end() }
 }
 

@@ -80,6 +80,5 @@ pub fn format(reply: Reply) -> Text {
     :outcome(:unbracketed(raw)) => "UNBRACKETED {scan.format_levels(raw)}\n"
     :listed(line) => line.value
     :refused(refusal) => "ERR {refusal.name} {refusal.explanation}\n"
-    :in_doubt => ""
   }
 }

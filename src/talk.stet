@@ -9,7 +9,7 @@ import ./client { Client, max_line_size }
 import ./listing { Listing }
 import ./owner { Request }
 import ./protocol
-import ./reply { Reply }
+import ./reply { NoReply, Reply }
 
 pub const options: listener.Options = listener.Options {
   idle_timeout: 24h,  // An instrument may stay connected between scans, and overnight.
@@ -77,6 +77,9 @@ fn answer_lines(edit client: Client, edit connection: Connection) {
     }
   }
 
+  // Nothing more is asked once a request is in doubt.
+  claim before ask(_) { not ask failed :in_doubt }
+
   loop {
     line = client.read_line(edit connection)
     if line.trim().is_empty() { continue }
@@ -93,23 +96,26 @@ fn answer_lines(edit client: Client, edit connection: Connection) {
     may_wait = request is :result(_, _, wait) and wait > 0s
     is_withdrawal = request is :command(:withdraw(_, _))
     if may_wait or is_withdrawal { client.flush(edit connection) }
-    was_answered = match take request {
+    match take request {
       :list(wanted) => send_list(edit client, edit connection, wanted)
       other => send_reply(edit client, edit connection, ask(other))
+    } catch NoReply(_) {
+      return  // This still sends the replies to the earlier lines, which failing wouldn't.
     }
 
-    // Returning still sends the replies to the earlier lines, which failing wouldn't.
-    if not was_answered { return }
     if is_withdrawal { client.flush(edit connection) }
   }
 }
 
-fn send_list(edit client: Client, edit connection: Connection, wanted: Listing) -> Bool {
-  if not client.takes_replies() { return true }  // A batch could ask for minutes of useless work.
+fn send_list(edit client: Client, edit connection: Connection, wanted: Listing) {
+  if not client.takes_replies() { return }  // A batch could ask for minutes of useless work.
 
-  reply = ask(:list(wanted))
-  if reply is not :refused(:server_full) { return send_reply(edit client, edit connection, reply) }
+  send_reply(edit client, edit connection, ask(:list(wanted))) catch NoReply.ask_in_turn {
+    send_list_in_turn(edit client, edit connection, wanted)
+  }
+}
 
+fn send_list_in_turn(edit client: Client, edit connection: Connection, wanted: Listing) {
   client.flush(edit connection)
   semaphore.with_permit(ListTurns, () => {
     send_reply(edit client, edit connection, ask(:list_in_turn(wanted)))
@@ -118,25 +124,27 @@ fn send_list(edit client: Client, edit connection: Connection, wanted: Listing) 
   }
 }
 
+// Fails with a `NoReply` if the owner gives one.
 fn ask(take request: Request) -> Reply {
-  owner.ask(request) catch failure {
+  answer = owner.ask(request) catch failure {
     // The request may have been carried out, so no reply would be truthful.
     logging.error("a request got no answer", [("cause", "{failure}")])
     fail listener.EndReason.aborted
   }
+
+  match take answer {
+    :reply(reply) => reply
+    :no_reply(reason) => fail reason
+  }
 }
 
-// Returns false if there's no reply to send.
-fn send_reply(edit client: Client, edit connection: Connection, take reply: Reply) -> Bool {
+fn send_reply(edit client: Client, edit connection: Connection, take reply: Reply) {
+  if not client.takes_replies() { return }
   match take reply {
-    :in_doubt => return false
-    _ if not client.takes_replies() => {}
     // A copy might not fit in a connection's memory.
     :listed(line) => client.send(edit connection, line.value)
     other => client.send(edit connection, compact_line(other))
   }
-
-  true
 }
 
 // A connection holds this for as long as its client doesn't read. If many held more, memory could
