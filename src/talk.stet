@@ -5,7 +5,7 @@ import semaphore
 import sockets
 import tasks
 import server/listener { Connection }
-import ./client { Client, max_line_size }
+import ./client { Client, max_line_size, wait_for_reset }
 import ./listing { Listing }
 import ./owner { Request }
 import ./protocol
@@ -43,17 +43,23 @@ pub fn handle_connection(edit connection: Connection) {
   warning = LossWarning { address }
 
   var client = Client()
-  answer_lines(edit client, edit connection) catch reason {
-    if reason is :aborted or client.is_lost(connection) { fail listener.EndReason.aborted }
-    warning.cancel_cleanup()
-    fail reason
+  var failure: listener.EndReason? = none
+  {
+    answer_lines(edit client, edit connection)
+    client.flush(edit connection)
+  } catch reason {
+    failure = reason
   }
 
-  client.flush(edit connection)
-  if client.is_lost(connection) { fail listener.EndReason.aborted }
+  if failure is some(:aborted) or client.is_lost() or wait_for_reset(connection) {
+    fail listener.EndReason.aborted  // This drops the warning, which logs it.
+  }
+
   warning.cancel_cleanup()
+  if failure is some(reason) { fail reason }
 }
 
+// Returns after a line that has to be the last, or else fails with the reason that reading ended.
 fn answer_lines(edit client: Client, edit connection: Connection) {
   // Whatever a kill leaves unanswered can be sent again. A withdrawal is never carried out while an
   // earlier reply is held back, and its own is sent before anything more is.
@@ -71,9 +77,7 @@ fn answer_lines(edit client: Client, edit connection: Connection) {
 
   claim before Client.flush(_, _) {
     after ask(earlier) returned _ {
-      if earlier is :command(:withdraw(_, _)) {
-        Client.send called or Client.takes_replies returned false
-      }
+      if earlier is :command(:withdraw(_, _)) { Client.send called or Client.is_lost returned true }
     }
   }
 
@@ -108,7 +112,7 @@ fn answer_lines(edit client: Client, edit connection: Connection) {
 }
 
 fn send_list(edit client: Client, edit connection: Connection, wanted: Listing) {
-  if not client.takes_replies() { return }  // A batch could ask for minutes of useless work.
+  if client.is_lost() { return }  // A batch could ask for minutes of useless work.
 
   send_reply(edit client, edit connection, ask(:list(wanted))) catch NoReply.ask_in_turn {
     send_list_in_turn(edit client, edit connection, wanted)
@@ -139,7 +143,7 @@ fn ask(take request: Request) -> Reply {
 }
 
 fn send_reply(edit client: Client, edit connection: Connection, take reply: Reply) {
-  if not client.takes_replies() { return }
+  if client.is_lost() { return }
   match take reply {
     // A copy might not fit in a connection's memory.
     :listed(line) => client.send(edit connection, line.value)
