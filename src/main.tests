@@ -7,6 +7,10 @@ import server/scenarios {
   checkpoint, close, kill, power_loss, send_sigterm, set_disk_fault, start, wait, write_bytes,
 }
 import ./model { Model, Reading, Step }
+import ./scenes/helpers {
+  Stop, expect_replies, hold_sample, measure_monday, receive, replies_to, restart, scan_lines, send,
+  send_once, send_sighup,
+}
 
 with scenarios
 
@@ -27,34 +31,6 @@ fn with_compacting_server(scenario: fn()) {
 fn compacting_main() -> u8 {
   run(1) catch _ { return 1 }
   0
-}
-
-// Sends a line on the named connection, which stays open, and returns what arrives within a second.
-fn send(connection: Str, line: Str) -> Text {
-  write_bytes(connection, "{line}\n", 1s).bytes().utf8_lossy().trim_end()
-}
-
-// Returns what has arrived on the named connection, or arrives within 10 ms.
-fn receive(connection: Str) -> Text {
-  write_bytes(connection, "", 10ms).bytes().utf8_lossy().trim_end()
-}
-
-// Sends the lines, and returns their replies with each refusal cut down to "ERR" and its code.
-fn replies_to(lines: [Text]) -> List<Text> {
-  send("client", lines.join("\n")).lines().map(reply => {
-    if reply.starts_with("ERR ") { reply.words().list()[..2].join(" ") } else { copy reply }
-  })
-}
-
-fn expect_replies(exchanges: [(Text, Text)]) {
-  for (line, reply) in exchanges { expect (line, replies_to([line])) == (line, [reply]) }
-}
-
-fn send_sighup() { scenarios.reload_config([]) }
-
-// Opens the run r, which has one channel, a blank at 0 and the held sample s at 50.
-fn hold_sample() {
-  expect send("instrument", "OPEN r 1\nBLANK r 0 2\nSAMPLE r s 50 100") == "OK\nOK 0\nOK"
 }
 
 test "a script gets the corrections of an instrument's samples" {
@@ -539,7 +515,7 @@ test "each blank, correction and flag is logged once, however often it's asked f
     _ = send("instrument", "BLANK r 100 6\nBLANK r 100 7\nSAMPLE r t 100 9\nSAMPLE r u 101 8")
     _ = send("chemist", "CLOSE r\nCLOSE r\nRESULT r s\nRESULT r s\nRESULT r u")
     send_sigterm()
-    expect since.log_lines().filter(line => line.contains(" run=")) == [
+    expect scan_lines(since) == [
       `info: blank run="r" time=0 drift="2"`,
       `info: blank run="r" time=100 drift="6"`,
       `info: corrected run="r" sample="s" time=50 raw="100" before=0 after=100 correction="4"`,
@@ -612,7 +588,7 @@ test "a shutdown ends every wait, and flags each held sample of every run once" 
     send_sigterm()
     expect since.exit_codes() == [0]
     for run in ["a", "b", "c"] { expect receive(run) == "PENDING" }
-    expect since.log_lines().filter(line => line.contains(" run=")) == [
+    expect scan_lines(since) == [
       `warn: unbracketed run="a" sample="s" time=5 raw="8"`,
       `warn: unbracketed run="a" sample="t" time=6 raw="9"`,
       `warn: unbracketed run="b" sample="s" time=5 raw="8"`,
@@ -655,37 +631,6 @@ test "the log has a wide scan's first 32 channels in full, and says if there are
 }
 
 // ## Saving
-
-type Stop = sigterm | kill | power_loss
-
-fn restart(stop: Stop) {
-  match stop {
-    :sigterm => send_sigterm()
-    :kill => kill()
-    :power_loss => power_loss()
-  }
-
-  close("client")
-  start([])
-}
-
-fn scan_lines(since: scenarios.Checkpoint) -> List<Text> {
-  since.log_lines().filter(line => line.contains(" run="))
-}
-
-// Opens the run mon, which has one sample that's flagged, one that's corrected and one that's held.
-fn measure_monday() {
-  expect_replies([
-    ("RUNS", "RUNS"),
-    ("OPEN mon 2 5000", "OK"),
-    ("LIST mon", "LIST open -"),
-    ("SAMPLE mon early 500 7 8", "OK"),
-    ("BLANK mon 1000 2 10", "OK 1"),
-    ("SAMPLE mon b 1500 100 200", "OK"),
-    ("BLANK mon 2000 4 5", "OK 1"),
-    ("SAMPLE mon a 2500 80 0.30000000000000004", "OK"),
-  ])
-}
 
 test "after a restart, each request is answered as if the server had never stopped" {
   stop = each(Stop.all)
@@ -877,13 +822,6 @@ test "while a change may or may not be on the disk, nothing that depends on it i
     restart(each(Stop.all))
     expect_replies([(question, reply)])
   })
-}
-
-// Sends a line on a connection of its own. Returns "" if it gets no reply.
-fn send_once(connection: Str, line: Str) -> Text {
-  reply = send(connection, line)
-  close(connection)
-  if reply.starts_with("ERR ") { reply.words().list()[..2].join(" ") } else { reply }
 }
 
 test "whatever fails, a change is whole or absent, and what anyone was told stays true" {
@@ -1283,7 +1221,7 @@ test "the server's replies and log agree with the model, over several runs" (see
     stopping = checkpoint()
     send_sigterm()
     flagged = run_names.flat_map(run => lab.take_step(run, :close).log)
-    expect stopping.log_lines().filter(line => line.contains(" run=")).sorted() == flagged.sorted()
+    expect scan_lines(stopping).sorted() == flagged.sorted()
   })
 }
 
