@@ -4,9 +4,8 @@ import random
 import runtime
 import tasks
 import server/scenarios {
-  checkpoint, close, kill, power_loss, send_sigterm, set_disk_fault, start, wait, write_bytes,
+  checkpoint, close, power_loss, send_sigterm, set_disk_fault, start, wait, write_bytes,
 }
-import ./model { Model, Reading, Step }
 import ./scenes/helpers {
   Stop, expect_replies, hold_sample, measure_monday, receive, replies_to, restart, scan_lines, send,
   send_once, send_sighup,
@@ -14,16 +13,16 @@ import ./scenes/helpers {
 
 with scenarios
 
-fn with_server(scenario: fn()) {
+pub fn with_server(scenario: fn()) {
   scenarios.run(main, settings: ["--listen", "127.0.0.1:8090"], scenario)
 }
 
-fn with_saving_server(scenario: fn()) {
+pub fn with_saving_server(scenario: fn()) {
   scenarios.run(main, settings: ["--listen", "127.0.0.1:8090", "--data", "lab/data"], scenario)
 }
 
 // This one rewrites its journal whenever that has doubled, however small it is.
-fn with_compacting_server(scenario: fn()) {
+pub fn with_compacting_server(scenario: fn()) {
   settings = ["--listen", "127.0.0.1:8090", "--data", "lab/data"]
   scenarios.run(compacting_main, settings: settings, scenario)
 }
@@ -1057,79 +1056,6 @@ test "of the clients that withdraw the same blank at once, one succeeds" {
   })
 }
 
-// Sends a batch to a server with a slow disk, and kills that after `time`. Returns how many replies
-// had been sent, once the server has started again.
-fn kill_during(lines: [Text], time: Duration) -> Size {
-  set_disk_fault(:slow(20ms))
-  early = scenarios.write_bytes_until("client", "{lines.join("\n")}\n", time, _ => false)
-  kill()
-  late = write_bytes("client", "", 10ms)
-  set_disk_fault(:ok)
-  close("client")
-  start([])
-  concat([early.bytes(), late.bytes()]).count(byte => byte == '\n')
-}
-
-test "sending a killed batch again doesn't bring back the blank that it withdrew" {
-  time = 10ms * each(1..20)
-  with_saving_server(() => {
-    var lines: List<Text> = [
-      "OPEN q 1",
-      "BLANK q 1000 2",
-      "BLANK q 3000 900",
-      "WITHDRAW q 3000",
-      "SAMPLE q a 2500 100",
-    ]
-    for n in 4000..4050 { lines.push("SAMPLE q s{n} {n} 1") }
-
-    answered = kill_during(lines, time)
-    expect answered >= 4 or not send("script", "LIST q").contains(" a:")
-    _ = replies_to(lines[answered..])
-    expect_replies([
-      ("RESULT q a 0", "PENDING"),
-      ("BLANK q 3000 6", "OK 1"),
-      ("RESULT q a", "CORRECTED 1000 3000 95"),
-      ("WITHDRAW q 3000", "ERR blank_in_use"),
-    ])
-  })
-}
-
-// Returns valid lines for the run ?. A blank of 900 is always withdrawn, and its time is often
-// reused.
-fn batch_with_mistakes(edit rng: random.Rng) -> List<Text> {
-  var lines: List<Text> = ["OPEN ? 1", "BLANK ? 0 0"]
-  for time in 10..=100 by 10 {
-    mistakes = rng.below(3)
-    for n in 0..mistakes { lines.push("BLANK ? {time + n} 900") }
-    for n in reverse 0..mistakes { lines.push("WITHDRAW ? {time + n}") }
-    if rng.below(2) == 0 { lines.push("SAMPLE ? s{time} {time - 5} 100") }
-    lines.push("BLANK ? {time + rng.below(3)} {rng.below(9)}")
-  }
-
-  lines
-}
-
-test "whenever a batch is killed, sending its unanswered lines again does just what it would have" (
-  seed: u64,
-) {
-  with_saving_server(() => {
-    var rng = random.new(seed)
-    lines = batch_with_mistakes(edit rng)
-    _ = replies_to(lines.map(line => line.replace("?", "whole")))
-
-    since = checkpoint()
-    batch = lines.map(line => line.replace("?", "killed"))
-    answered = kill_during(batch, 20ms * (1 + rng.below(batch.size)))
-    _ = replies_to(batch[answered..])
-
-    questions = ["LIST ?"] + List.filled_by(10, n => "RESULT ? s{10 * (n + 1)} 0")
-    expect replies_to(questions.map(line => line.replace("?", "killed")))
-      == replies_to(questions.map(line => line.replace("?", "whole")))
-    expect scan_lines(since).count(line => line.contains("withdrawn"))
-      <= lines.count(line => line.starts_with("WITHDRAW"))
-  })
-}
-
 // ## When the folder is wrong
 
 const journal_files: List<Text> = ["lab/data/runs.0", "lab/data/runs.1"]
@@ -1175,131 +1101,5 @@ test "damaged data stops the server, and is left as it was found" {
     found = journal_files.map(file => scenarios.read_file_bytes(file))
     expect_no_start("lab/data", "damaged")
     expect journal_files.map(file => scenarios.read_file_bytes(file)) == found
-  })
-}
-
-// ## Against a plain model
-
-const run_names: List<Text> = ["a", "b", "c"]
-const sample_names: List<Text> = ["s", "t", "u", "v", "w"]
-
-// Most steps are scans near the run's last blank, so runs get long, and times often tie or are too
-// early. Blanks are at most 6 ms apart and values are multiples of 60, so no correction is rounded.
-fn random_step(edit rng: random.Rng, last_blank_time: Int) -> Step {
-  sample = sample_names[rng.below(sample_names.size)]
-  reading = Reading {
-    time: max(last_blank_time + rng.below(8) - 1, 0),
-    values: List.filled_by(if rng.below(10) == 0 { 1 } else { 2 }, _ => 60 * (rng.below(99) - 49)),
-  }
-
-  match rng.below(24) {
-    0 => :close
-    1..=2 => :forget
-    3..=5 => :open(reading.values.size, if rng.below(2) == 0 { none } else { 1 + rng.below(6) })
-    6..=7 => :result(sample)
-    8..=13 => :blank(reading)
-    14..=16 => :withdraw(if rng.below(4) == 0 { reading.time } else { last_blank_time })
-    else => :sample(sample, reading)
-  }
-}
-
-// Lines to send, with the model's replies to them and its log.
-data Script { lines: List<Text>, replies: List<Text>, log: List<Text> }
-
-fn random_script(edit rng: random.Rng, edit lab: Model, steps: Size) -> Script {
-  var lines = List<Text>(), replies = List<Text>(), log = List<Text>()
-  for _ in 0..steps {
-    run = run_names[rng.below(run_names.size)]
-    step = random_step(edit rng, lab.last_blank_time(run) else 0)
-
-    // Each step is followed by asking for all the samples of some run, and for the lists.
-    asked = run_names[rng.below(run_names.size)]
-    questions = sample_names.map(sample => Step.result(sample)) + [:list, :runs]
-    for (name, next) in [(run, step)] + questions.map(question => (asked, question)) {
-      effect = lab.take_step(name, next)
-      lines.push(model.line(name, next))
-      replies.push(effect.reply)
-      log.append(effect.log)
-    }
-  }
-
-  Script { lines, replies, log }
-}
-
-test "the server's replies and log agree with the model, over several runs" (seed: u64) {
-  with_server(() => {
-    var rng = random.new(seed), lab = Model()
-    Script { lines, replies, log } = random_script(edit rng, edit lab, 120)
-
-    // The model knows nothing of hang-ups, so these mustn't change any reply or line of the log.
-    since = checkpoint()
-    var got = List<Text>()
-    for batch in lines.chunks(100 + rng.below(lines.size)) {
-      got.append(replies_to(batch))
-      send_sighup()
-    }
-
-    expect got.size == replies.size
-    for i, line in lines { expect (line, got[i]) == (line, replies[i]) }
-    expect since.log_lines() == log
-
-    // A shutdown logs what closing every run would, in any order.
-    stopping = checkpoint()
-    send_sigterm()
-    flagged = run_names.flat_map(run => lab.take_step(run, :close).log)
-    expect scan_lines(stopping).sorted() == flagged.sorted()
-  })
-}
-
-test "the model knows nothing of restarts, and the replies and log still agree with it" (
-  seed: u64,
-) {
-  with_compacting_server(() => {
-    var rng = random.new(seed), lab = Model()
-    for _ in 0..6 {
-      Script { lines, replies, log } = random_script(edit rng, edit lab, 20)
-      since = checkpoint()
-      got = replies_to(lines)
-      expect got.size == replies.size
-      for i, line in lines { expect (line, got[i]) == (line, replies[i]) }
-
-      restart(Stop.all[rng.below(Stop.all.size)])
-      expect scan_lines(since) == log
-    }
-  })
-}
-
-type Sender = reads | leaves | stays_without_reading
-
-test "a batch does what the model says, whether or not its replies are read" (
-  seed: u64,
-  sender: Sender,
-) {
-  with_server(() => {
-    hold_sample()
-    values = " 123456789.123456".repeat(1_000)
-    expect send("instrument", "OPEN wide 1000\nSAMPLE wide s 0{values}\nCLOSE wide")
-      == "OK\nOK\nOK 1"
-
-    // The wait lets the sender stop reading first, and the wide results fill its socket.
-    var rng = random.new(seed), lab = Model()
-    Script { lines, log, .. } = random_script(edit rng, edit lab, 1 + rng.below(100))
-    var batch = lines
-    for _ in 0..20 { batch.insert(rng.below(batch.size), "RESULT wide s") }
-    since = checkpoint()
-    expect send("script", "RESULT r s 5000\n{batch.join("\n")}") == ""
-    if sender is :leaves { close("script") }
-    wait(3s)
-    expect since.log_lines() == []
-
-    if sender is :reads { _ = write_bytes("script", "", 5s) } else { wait(2m) }
-    expect scan_lines(since) == log
-    expect since.log_lines()
-        .count(line => line.starts_with(`warn: connection lost client="127.0.0.1`))
-      == if sender is :reads { 0 } else { 1 }
-    if sender is :stays_without_reading { expect write_bytes("script", "", 1s).is_closed() }
-    for run in run_names {
-      expect replies_to(["LIST {run}"]) == [lab.take_step(run, :list).reply]
-    }
   })
 }
