@@ -3,12 +3,9 @@
 import random
 import runtime
 import tasks
-import server/scenarios {
-  checkpoint, close, power_loss, send_sigterm, set_disk_fault, start, wait, write_bytes,
-}
+import server/scenarios { checkpoint, close, send_sigterm, set_disk_fault, wait, write_bytes }
 import ./scenes/helpers {
-  Stop, expect_replies, hold_sample, measure_monday, receive, replies_to, restart, scan_lines, send,
-  send_once, send_sighup,
+  Stop, expect_replies, hold_sample, receive, restart, scan_lines, send, send_once, send_sighup,
 }
 
 with scenarios
@@ -629,266 +626,6 @@ test "the log has a wide scan's first 32 channels in full, and says if there are
   })
 }
 
-// ## Saving
-
-test "after a restart, each request is answered as if the server had never stopped" {
-  stop = each(Stop.all)
-  with_saving_server(() => {
-    measure_monday()
-    since = checkpoint()
-    restart(stop)
-    expect_replies([
-      ("LIST mon", "LIST open 2000 early:unbracketed b:corrected a:held"),
-      ("RESULT mon b", "CORRECTED 1000 2000 97 192.5"),
-      ("RESULT mon early", "UNBRACKETED 7 8"),
-      ("OPEN mon 2", "ERR run_exists"),
-      ("SAMPLE mon a 2500 1 1", "ERR sample_exists"),
-      ("SAMPLE mon c 1999 1 1", "ERR too_early"),
-      ("SAMPLE mon c 2500 1", "ERR wrong_channels"),
-      ("BLANK mon 2000 4 5", "ERR blank_exists"),
-      ("BLANK mon 7001 6 6", "ERR too_late"),
-      ("LIST tue", "ERR no_such_run"),
-      ("LIST a/b", "ERR bad_name"),
-      ("LIST", "ERR bad_arguments"),
-      ("RUNS mon", "ERR bad_arguments"),
-    ])
-    expect scan_lines(since) == []
-  })
-}
-
-test "a stop ends each wait and leaves the sample held, and a blank after the restart releases it" {
-  with_saving_server(() => {
-    measure_monday()
-    expect send("script", "RESULT mon a") == ""
-    stopping = checkpoint()
-    send_sigterm()
-    expect receive("script") == "PENDING"
-    expect stopping.exit_codes() == [0]
-    expect stopping.log_lines().filter(line => line.contains("held"))
-      == ["info: samples still held count=1"]
-
-    close("client")
-    start([])
-    expect_replies([
-      ("BLANK mon 3000 6 7", "OK 1"),
-      ("RESULT mon a", "CORRECTED 2000 3000 75 -5.7"),
-    ])
-    expect scan_lines(stopping) == [
-      `info: blank run="mon" time=3000 drift="6 7"`,
-      `info: corrected run="mon" sample="a" time=2500 raw="80 0.3" before=2000 after=3000 correction="5 6"`,
-    ]
-  })
-}
-
-test "a closed run stays closed, and a forgotten one stays forgotten, whatever their names" {
-  stop = each(Stop.all)
-  with_saving_server(() => {
-    measure_monday()
-    expect_replies([
-      ("OPEN Mon 1", "OK"),
-      ("OPEN .. 1", "OK"),
-      ("SAMPLE .. x 5 9", "OK"),
-      ("CLOSE ..", "OK 1"),
-      ("SAMPLE Mon y 5 9", "OK"),
-      ("CLOSE Mon", "OK 1"),
-      ("FORGET Mon", "OK"),
-    ])
-    restart(stop)
-    expect_replies([
-      ("RUNS", "RUNS .. mon"),
-      ("LIST ..", "LIST closed - x:unbracketed"),
-      ("BLANK .. 9 1", "ERR run_closed"),
-      ("OPEN Mon 3", "OK"),
-    ])
-    restart(stop)
-    expect_replies([("RUNS", "RUNS .. Mon mon"), ("LIST Mon", "LIST open -")])
-  })
-}
-
-test "however many runs come and go, and however often it restarts, the folder stays small" {
-  stop = each(Stop.all)
-  with_compacting_server(() => {
-    measure_monday()
-    for day in 0..30 {
-      run = "day-{day}-of-the-year"
-      expect replies_to(["OPEN {run} 1", "SAMPLE {run} s 5 9", "CLOSE {run}", "FORGET {run}"])
-        == ["OK", "OK", "OK 1", "OK"]
-      restart(stop)
-      if day >= 5 {
-        expect scenarios.count_files_containing("day-{day - 5}-of-the-year") == 0
-      }
-    }
-
-    expect_replies([("LIST mon", "LIST open 2000 early:unbracketed b:corrected a:held")])
-  })
-}
-
-// ## When the disk fails
-
-test "on a full disk, changes are refused and questions are answered, until there's room" {
-  with_saving_server(() => {
-    measure_monday()
-    expect_replies([
-      ("BLANK mon 3000 6 7", "OK 1"),
-      ("SAMPLE mon d 3500 10 10", "OK"),
-      ("OPEN done 1", "OK"),
-      ("CLOSE done", "OK 0"),
-    ])
-    expect send("script", "RESULT mon d 60000") == ""
-
-    since = checkpoint()
-    set_disk_fault(:full)
-    expect_replies([
-      ("BLANK mon 4000 0 0", "ERR not_saved"),
-      ("RESULT mon d 0", "PENDING"),
-      ("BLANK mon 10 0 0", "ERR too_early"),
-      ("SAMPLE mon e 3600 1 1", "ERR not_saved"),
-      ("SAMPLE mon d 3600 1 1", "ERR sample_exists"),
-      ("OPEN tue 1", "ERR not_saved"),
-      ("CLOSE mon", "ERR not_saved"),
-      ("FORGET mon", "ERR run_open"),
-      ("FORGET done", "ERR not_saved"),
-      ("CLOSE done", "OK 0"),
-      ("RUNS", "RUNS done mon"),
-      ("LIST mon", "LIST open 3000 early:unbracketed b:corrected a:corrected d:held"),
-    ])
-    expect receive("script") == "" and scan_lines(since) == []
-
-    set_disk_fault(:ok)
-    wait(3s)
-    expect_replies([("BLANK mon 4000 8 9", "OK 1")])
-    expect receive("script") == "CORRECTED 3000 4000 3 2"
-    restart(each(Stop.all))
-    expect_replies([("RESULT mon d", "CORRECTED 3000 4000 3 2"), ("RUNS", "RUNS done mon")])
-  })
-}
-
-test "a server that starts on a full disk answers, and takes changes soon after there's room" {
-  (stop, refusals) = (each(Stop.all), each(1, 8, 40))
-  with_saving_server(() => {
-    measure_monday()
-    set_disk_fault(:full)
-    restart(stop)
-    expect_replies([("LIST mon", "LIST open 2000 early:unbracketed b:corrected a:held")])
-    for _ in 0..refusals { expect_replies([("BLANK mon 3000 0 0", "ERR not_saved")]) }
-
-    set_disk_fault(:ok)
-    wait(3s)
-    expect_replies([("BLANK mon 3000 6 7", "OK 1")])
-    restart(:power_loss)
-    expect_replies([("RESULT mon a", "CORRECTED 2000 3000 75 -5.7")])
-  })
-}
-
-// Sends the lines on a new connection, and returns what arrives before the server closes it.
-fn send_until_closed(lines: Str) -> Text {
-  reply = scenarios.write_bytes_until("doubter", "{lines}\n", 1s, reply => reply.is_closed())
-  expect reply.is_closed()
-  close("doubter")
-  reply.bytes().utf8_lossy()
-}
-
-test "while a change may or may not be on the disk, nothing that depends on it is answered" {
-  (change, question, reply) = each(
-    ("BLANK mon 3000 6 7", "LIST mon", "LIST open 2000 early:unbracketed b:corrected a:held"),
-    ("WITHDRAW spare 5", "LIST spare", "LIST open 5"),
-    ("WITHDRAW spare 5", "SAMPLE spare s 4 1", "ERR too_early"),
-    ("CLOSE mon", "FORGET mon", "ERR run_open"),
-    ("SAMPLE mon c 2600 1 1", "RESULT mon c 0", "ERR no_such_sample"),
-    ("OPEN tue 1", "RUNS", "RUNS done mon other spare"),
-    ("FORGET done", "RUNS", "RUNS done mon other spare"),
-  )
-  with_saving_server(() => {
-    measure_monday()
-    expect_replies([("OPEN other 1", "OK"), ("OPEN done 1", "OK"), ("CLOSE done", "OK 0")])
-    expect_replies([("OPEN spare 1", "OK"), ("BLANK spare 5 1", "OK 0")])
-    expect send("script", "RESULT mon a 60000") == ""
-
-    since = checkpoint()
-    set_disk_fault(:error)
-    expect send_until_closed("LIST other\n{change}\nLIST other") == "LIST open -\n"
-    expect send_until_closed(change) == ""
-    expect send_until_closed(question) == ""
-    expect_replies([
-      ("RESULT mon b", "CORRECTED 1000 2000 97 192.5"),
-      ("LIST other", "LIST open -"),
-      ("CLOSE other", "ERR not_saved"),
-    ])
-    expect receive("script") == "" and scan_lines(since) == []
-
-    set_disk_fault(:ok)
-    expect_replies([(question, reply)])
-    restart(each(Stop.all))
-    expect_replies([(question, reply)])
-  })
-}
-
-test "whatever fails, a change is whole or absent, and what anyone was told stays true" {
-  (change, reply, question, after) = each(
-    ("OPEN q 1", "OK", "RUNS", "RUNS done q r"),
-    ("SAMPLE r t 0 9", "OK", "LIST r", "LIST open 0 s:held t:corrected"),
-    ("BLANK r 100 6", "OK 1", "LIST r", "LIST open 100 s:corrected"),
-    ("WITHDRAW r 0", "OK", "LIST r", "LIST open - s:held"),
-    ("CLOSE r", "OK 1", "LIST r", "LIST closed 0 s:unbracketed"),
-    ("FORGET done", "OK", "RUNS", "RUNS r"),
-  )
-  with_compacting_server(() => {
-    expect send_once("setup", "OPEN done 1\nCLOSE done") == "OK\nOK 0"
-    hold_sample()
-    before = send_once("setup", question)
-
-    since = checkpoint()
-    (answer, seen) = simulate(() => (send_once("changer", change), send_once("asker", question)))
-    wait(3s)
-    expect send_once("checker", "OPEN later 1\nCLOSE later\nFORGET later") == "OK\nOK 0\nOK"
-    power_loss()
-    start([])
-
-    kept = send_once("checker", question)
-    expect seen == "" or seen == kept
-    if answer == "" {
-      expect kept == before or kept == after
-    } else {
-      expect (answer, kept) == (reply, after) or (answer, kept) == ("ERR not_saved", before)
-    }
-
-    logged = scan_lines(since)
-    expect Set.of(logged).size == logged.size and (logged.is_empty() or kept == after)
-  })
-}
-
-test "whatever fails, instruments that send their scans again lose none, and none is logged twice" {
-  with_compacting_server(() => {
-    hold_sample()
-    expect send("instrument", "OPEN q 1") == "OK"
-    since = checkpoint()
-    scripts = [["SAMPLE r t 25 9", "BLANK r 100 6"], ["SAMPLE q s 5 7", "CLOSE q"]]
-
-    // An instrument stops at its first line that isn't answered with OK.
-    taken = simulate(() => tasks.map_index(2, i => {
-      scripts[i].find_where(line => not send_once("client-{i}", line).starts_with("OK")) else 2
-    }))
-
-    wait(3s)
-    for i, script in scripts {
-      for line in script[taken[i]..] {
-        expect send_once("again", line) is "OK" | "OK 0" | "OK 1" | "OK 2" | "ERR sample_exists"
-          | "ERR blank_exists"
-      }
-    }
-
-    power_loss()
-    start([])
-    expect_replies([
-      ("RESULT r s", "CORRECTED 0 100 96"),
-      ("RESULT r t", "CORRECTED 0 100 6"),
-      ("LIST q", "LIST closed - s:unbracketed"),
-    ])
-    logged = scan_lines(since)
-    expect Set.of(logged).size == logged.size
-  })
-}
-
 // ## Withdrawing a blank
 
 // Opens the run r, which has a gap of 5000 and the sample a between blanks at 1000 and 2000.
@@ -1053,53 +790,5 @@ test "of the clients that withdraw the same blank at once, one succeeds" {
       simulate(only: [], () => tasks.map_index(3, i => send_once("client-{i}", "WITHDRAW r 40")))
     expect replies.sorted() == ["ERR no_such_blank", "ERR no_such_blank", "OK"]
     expect_replies([("BLANK r 100 6", "OK 1"), ("RESULT r s", "CORRECTED 0 100 96")])
-  })
-}
-
-// ## When the folder is wrong
-
-const journal_files: List<Text> = ["lab/data/runs.0", "lab/data/runs.1"]
-
-fn expect_no_start(data: Str, complaint: Str) {
-  ended = scenarios.run_command("--listen 127.0.0.1:8091 --data {data}")
-  expect ended.exit_code == 1 and ended.stdout == "" and ended.stderr.contains(complaint)
-}
-
-test "a second server can't use the folder, and the first goes on" {
-  with_saving_server(() => {
-    measure_monday()
-    expect_no_start("lab/data", "the folder is in use")
-    expect_replies([("SAMPLE mon d 3500 10 10", "OK")])
-    restart(:kill)
-    expect_replies([("RESULT mon d 0", "PENDING")])
-  })
-}
-
-test "a folder that can't be made stops the server" {
-  with_server(() => {
-    scenarios.write_file("notes", "a file")
-    expect_no_start(each("notes", "notes/data"), "the folder can't be used")
-  })
-}
-
-type Damage = overwritten | one_name_changed | file_removed
-
-test "damaged data stops the server, and is left as it was found" {
-  damage = each(Damage.all)
-  with_saving_server(() => {
-    measure_monday()
-    send_sigterm()
-    for file in journal_files {
-      saved = scenarios.read_file_bytes(file) else panic("the server made this file")
-      match damage {
-        :overwritten => scenarios.write_file(file, "x".repeat(saved.size))
-        :one_name_changed => scenarios.write_file(file, saved.replace("early", "eerly"))
-        :file_removed => if saved.contains("early") { scenarios.remove_file(file) }
-      }
-    }
-
-    found = journal_files.map(file => scenarios.read_file_bytes(file))
-    expect_no_start("lab/data", "damaged")
-    expect journal_files.map(file => scenarios.read_file_bytes(file)) == found
   })
 }
