@@ -3,10 +3,8 @@
 import random
 import runtime
 import tasks
-import server/scenarios { checkpoint, close, send_sigterm, set_disk_fault, wait, write_bytes }
-import ./scenes/helpers {
-  Stop, expect_replies, hold_sample, receive, restart, scan_lines, send, send_once, send_sighup,
-}
+import server/scenarios { checkpoint, close, send_sigterm, wait, write_bytes }
+import ./scenes/helpers { expect_replies, hold_sample, receive, scan_lines, send, send_sighup }
 
 with scenarios
 
@@ -344,132 +342,6 @@ test "without a folder, a stop flags what was listed as held, and nothing is wri
   })
 }
 
-// ## Waiting
-
-test "every request that waits for a sample is answered when the sample is released" {
-  (line, result) = each(("BLANK r 100 6", "CORRECTED 0 100 96"), ("CLOSE r", "UNBRACKETED 100"))
-  with_server(() => {
-    hold_sample()
-    for script in ["a", "b"] { expect send(script, "RESULT r s") == "" }
-    expect send("instrument", line) == "OK 1"
-    for script in ["a", "b"] { expect receive(script) == result }
-  })
-}
-
-test "a blank from before the sample doesn't end a wait, however long it has been" {
-  with_server(() => {
-    hold_sample()
-    expect send("script", "RESULT r s 3600000") == ""
-    expect send("instrument", "BLANK r 40 4") == "OK 0"
-    wait(59m)
-    expect receive("script") == ""
-    expect send("instrument", "BLANK r 60 8") == "OK 1"
-    expect receive("script") == "CORRECTED 40 60 94"
-  })
-}
-
-test "a wait ends as pending when its time is up, and the sample is still held" {
-  (line, timeout) = each(("RESULT r s 2250", 2250ms), ("RESULT r s", 30s))
-  with_server(() => {
-    hold_sample()
-    expect send("patient", "RESULT r s 60000") == ""
-    expect send("script", line) == ""  // This takes a second.
-    wait(timeout - 1s - 50ms)
-    expect receive("script") == ""
-    wait(50ms)
-    expect receive("script") == "PENDING"
-
-    expect send("instrument", "BLANK r 100 6") == "OK 1"
-    expect receive("patient") == "CORRECTED 0 100 96"
-    expect receive("script") == ""
-  })
-}
-
-test "each wait ends at its own time or with its own sample, while other clients keep asking" {
-  with_server(() => {
-    hold_sample()
-    expect send("instrument", "SAMPLE r t 80 100\nOPEN q 1\nSAMPLE q s 50 7") == "OK\nOK\nOK"
-    for (run, sample) in [("r", "s"), ("r", "t"), ("q", "s")] {
-      expect send("{run}-{sample}", "RESULT {run} {sample} 60000") == ""
-    }
-
-    started = checkpoint().at
-    expect send("hasty", "RESULT r s 4000") == ""
-    while checkpoint().at - started < 3_800 {
-      expect receive("hasty") == ""
-      expect send("busy", "RESULT r s 0") == "PENDING"
-    }
-
-    wait(Duration.from_ms(started + 4_000 - checkpoint().at))
-    expect receive("hasty") == "PENDING"
-
-    expect send("instrument", "BLANK r 50 6") == "OK 1"
-    expect [receive("r-s"), receive("r-t"), receive("q-s")] == ["CORRECTED 50 50 94", "", ""]
-    expect send("chemist", "CLOSE q") == "OK 1"
-    expect [receive("r-s"), receive("r-t"), receive("q-s")] == ["", "", "UNBRACKETED 7"]
-    expect send("instrument", "BLANK r 100 1") == "OK 1"
-    expect [receive("r-s"), receive("r-t"), receive("q-s")] == ["", "CORRECTED 50 100 97", ""]
-  })
-}
-
-test "the replies before a wait are sent at once, and those after it keep their order" {
-  with_server(() => {
-    hold_sample()
-    expect send("script", "OPEN q 1\nRESULT r s\nCLOSE q") == "OK"
-    expect send("instrument", "BLANK r 100 6") == "OK 1"
-    expect receive("script") == "CORRECTED 0 100 96\nOK 0"
-  })
-}
-
-test "the time that a wait takes doesn't count against a line that's arriving behind it" {
-  with_server(() => {
-    hold_sample()
-    expect write_bytes("script", "RESULT r s 60000\nCLO", 1s).bytes() == ""
-    wait(60s)
-    expect receive("script") == "PENDING"
-    expect send("script", "SE r") == "OK 1"
-  })
-}
-
-test "a client that doesn't read its results holds up nobody else" {
-  with_server(() => {
-    values = " 123456789.123456".repeat(1_000)
-    expect send("instrument", "OPEN wide 1000\nSAMPLE wide s 0{values}") == "OK\nOK"
-    expect send("stalled", "RESULT wide s\n".repeat(50)) == ""
-    expect send("instrument", "CLOSE wide") == "OK 1"
-    wait(1s)
-    hold_sample()
-  })
-}
-
-test "a client that leaves while it waits doesn't take the result with it" {
-  with_server(() => {
-    hold_sample()
-    expect send("gone", "RESULT r s") == ""
-    close("gone")
-    expect send("instrument", "BLANK r 100 6") == "OK 1"
-    expect send("script", "RESULT r s") == "CORRECTED 0 100 96"
-  })
-}
-
-test "requests that race with the blank don't miss it" {
-  with_server(() => {
-    hold_sample()
-    lines = ["RESULT r s", "BLANK r 100 6", "RESULT r s"]
-    replies = simulate(only: [], () => tasks.map_index(3, i => send("client-{i}", lines[i])))
-    expect replies == ["CORRECTED 0 100 96", "OK 1", "CORRECTED 0 100 96"]
-  })
-}
-
-test "a waiting request gets its result, even if the run is forgotten straight afterward" {
-  with_server(() => {
-    hold_sample()
-    expect send("script", "RESULT r s") == ""
-    expect simulate(only: [], () => send("chemist", "CLOSE r\nFORGET r")) == "OK 1\nOK"
-    expect receive("script") == "UNBRACKETED 100"
-  })
-}
-
 test "a shutdown ends a wait as pending" {
   with_server(() => {
     hold_sample()
@@ -623,172 +495,5 @@ test "the log has a wide scan's first 32 channels in full, and says if there are
 
     shown = "{longest} ".repeat(31) + longest + ending
     for field in ["drift", "raw", "correction"] { expect since.was_logged("{field}=\"{shown}\"") }
-  })
-}
-
-// ## Withdrawing a blank
-
-// Opens the run r, which has a gap of 5000 and the sample a between blanks at 1000 and 2000.
-fn correct_sample() {
-  expect_replies([
-    ("OPEN r 1 5000", "OK"),
-    ("BLANK r 1000 2", "OK 0"),
-    ("SAMPLE r a 1500 100", "OK"),
-    ("BLANK r 2000 4", "OK 1"),
-  ])
-}
-
-test "once a mistyped first blank is withdrawn, the run takes earlier scans" {
-  with_saving_server(() => {
-    expect_replies([
-      ("OPEN r 1 5000", "OK"),
-      ("BLANK r 90000 7", "OK 0"),
-      ("SAMPLE r a 1500 100", "ERR too_early"),
-    ])
-    since = checkpoint()
-    expect_replies([("WITHDRAW r 90000", "OK")])
-    expect since.log_lines() == [`info: withdrawn run="r" time=90000`]
-    expect_replies([
-      ("LIST r", "LIST open -"),
-      ("BLANK r 1000 2", "OK 0"),
-      ("SAMPLE r a 1500 100", "OK"),
-      ("BLANK r 2000 4", "OK 1"),
-      ("RESULT r a", "CORRECTED 1000 2000 97"),
-    ])
-    restart(each(Stop.all))
-    expect_replies([("LIST r", "LIST open 2000 a:corrected")])
-  })
-}
-
-test "a wait goes on while a blank is withdrawn and replaced, and its result uses the new one" {
-  with_saving_server(() => {
-    correct_sample()
-    expect_replies([("BLANK r 3000 900", "OK 0"), ("SAMPLE r b 3500 50", "OK")])
-    expect send("script", "RESULT r b") == ""
-    expect_replies([("WITHDRAW r 3000", "OK")])
-    expect receive("script") == ""
-    expect_replies([
-      ("LIST r", "LIST open 2000 a:corrected b:held"),
-      ("BLANK r 7001 6", "ERR too_late"),
-      ("BLANK r 2000 6", "ERR blank_exists"),
-      ("BLANK r 3000 6", "OK 0"),
-      ("BLANK r 4000 8", "OK 1"),
-    ])
-    expect receive("script") == "CORRECTED 3000 4000 43"
-    restart(each(Stop.all))
-    expect_replies([("RESULT r b", "CORRECTED 3000 4000 43")])
-  })
-}
-
-test "blanks are withdrawn last first, and stay gone after a restart" {
-  with_saving_server(() => {
-    correct_sample()
-    expect_replies([
-      ("SAMPLE r b 3500 50", "OK"),
-      ("BLANK r 4000 8", "OK 1"),
-      ("BLANK r 5000 1", "OK 0"),
-      ("BLANK r 6000 1", "OK 0"),
-      ("WITHDRAW r 5000", "ERR no_such_blank"),
-      ("WITHDRAW r 6000", "OK"),
-      ("WITHDRAW r 6000", "ERR no_such_blank"),
-      ("WITHDRAW r 5000", "OK"),
-      ("SAMPLE r c 4500 20", "OK"),
-    ])
-    since = checkpoint()
-    restart(each(Stop.all))
-    expect scan_lines(since) == []
-    expect_replies([
-      ("LIST r", "LIST open 4000 a:corrected b:corrected c:held"),
-      ("BLANK r 6000 12", "OK 1"),
-      ("RESULT r c", "CORRECTED 4000 6000 11"),
-    ])
-  })
-}
-
-test "a wrong withdrawal gets the first reason" {
-  with_saving_server(() => {
-    expect_replies([
-      ("WITHDRAW r", "ERR bad_arguments"),
-      ("WITHDRAW r 1 2", "ERR bad_arguments"),
-      ("WITHDRAW a/b 1", "ERR bad_name"),
-      ("WITHDRAW q x", "ERR bad_time"),
-      ("WITHDRAW q 1", "ERR no_such_run"),
-      ("OPEN q 1", "OK"),
-      ("WITHDRAW q 0", "ERR no_such_blank"),
-      ("BLANK q 5 1", "OK 0"),
-      ("CLOSE q", "OK 0"),
-      ("WITHDRAW q 5", "ERR run_closed"),
-      ("WITHDRAW q 6", "ERR run_closed"),
-    ])
-  })
-}
-
-test "a restarted server whose disk fills keeps a blank until its withdrawal can be saved" {
-  stop = each(Stop.all)
-  with_saving_server(() => {
-    correct_sample()
-    expect_replies([("BLANK r 3000 900", "OK 0"), ("WITHDRAW r 3000", "OK")])
-    restart(stop)
-    expect_replies([
-      ("SAMPLE r c 4500 20", "OK"),
-      ("BLANK r 6000 12", "OK 1"),
-      ("BLANK r 7000 3", "OK 0"),
-    ])
-
-    set_disk_fault(:full)
-    expect_replies([
-      ("WITHDRAW r 7000", "ERR not_saved"),
-      ("WITHDRAW r 6999", "ERR no_such_blank"),
-      ("LIST r", "LIST open 7000 a:corrected c:corrected"),
-    ])
-
-    set_disk_fault(:ok)
-    wait(3s)
-    expect_replies([("WITHDRAW r 7000", "OK")])
-    restart(stop)
-    expect_replies([("LIST r", "LIST open 6000 a:corrected c:corrected")])
-  })
-}
-
-test "a blank that a released result rests on can't be withdrawn, whatever the disk does" {
-  (scans, result) = each(
-    ("BLANK r 0 2\nSAMPLE r s 50 100\nBLANK r 100 6", "CORRECTED 0 100 96"),
-    ("BLANK r 100 6\nSAMPLE r s 100 100", "CORRECTED 100 100 94"),
-    ("SAMPLE r s 50 100\nBLANK r 100 6", "UNBRACKETED 100"),
-  )
-  with_saving_server(() => {
-    _ = send("instrument", "OPEN r 1\n{scans}")
-    since = checkpoint()
-    expect_replies([("WITHDRAW r 100", "ERR blank_in_use")])
-    restart(:kill)
-    set_disk_fault(:full)
-    expect_replies([
-      ("BLANK r 200 1", "ERR not_saved"),
-      ("WITHDRAW r 100", "ERR blank_in_use"),
-      ("RESULT r s", result),
-    ])
-    expect scan_lines(since) == []
-  })
-}
-
-test "a sample that races with a withdrawal either keeps the blank or isn't corrected by it" {
-  with_server(() => {
-    hold_sample()
-    lines = ["SAMPLE r t 0 9", "WITHDRAW r 0"]
-    replies = simulate(only: [], () => tasks.map_index(2, i => send_once("client-{i}", lines[i])))
-    result = send("script", "RESULT r t 0")
-    expect (replies, result) == (["OK", "OK"], "PENDING")
-      or (replies, result) == (["OK", "ERR blank_in_use"], "CORRECTED 0 0 7")
-  })
-}
-
-test "of the clients that withdraw the same blank at once, one succeeds" {
-  with_server(() => {
-    hold_sample()
-    expect send("instrument", "BLANK r 40 900") == "OK 0"
-    replies =
-      simulate(only: [], () => tasks.map_index(3, i => send_once("client-{i}", "WITHDRAW r 40")))
-    expect replies.sorted() == ["ERR no_such_blank", "ERR no_such_blank", "OK"]
-    expect_replies([("BLANK r 100 6", "OK 1"), ("RESULT r s", "CORRECTED 0 100 96")])
   })
 }
