@@ -5,7 +5,6 @@ import errno
 import random
 import signal
 import socket
-import struct
 import time
 from contextlib import suppress
 
@@ -20,6 +19,12 @@ def samples(run, count):
 
 def entries(count, status):
     return "".join(f" s{n}:{status}" for n in range(1, count + 1))
+
+
+# Unread replies to "RESULT wide s" then soon fill a socket.
+def add_wide_result(client):
+    lines = ["OPEN wide 5000", "SAMPLE wide s 0" + " 123456789.123456" * 5000, "CLOSE wide"]
+    assert client.ask_all(lines) == ["OK", "OK", "OK 1"]
 
 
 # The warning about a client is logged once the server has finished with its lines.
@@ -111,8 +116,7 @@ def no_reply_is_worked_out_for_a_sender_that_has_gone():
 
 def a_client_that_stays_without_reading_is_cut_off_and_loses_no_line():
     with server(is_new=True) as (_, client), Client() as script:
-        wide = ["OPEN wide 5000", "SAMPLE wide s 0" + " 123456789.123456" * 5000, "CLOSE wide"]
-        assert client.ask_all(wide) == ["OK", "OK", "OK 1"]
+        add_wide_result(client)
         blanks = ["BLANK r 0 900", "WITHDRAW r 0"]
         script.send(*["RESULT wide s"] * 200, "OPEN r 1", *blanks, *samples("r", 2500))
         time.sleep(50)
@@ -173,8 +177,7 @@ def however_its_sender_leaves_a_batch_does_what_it_would_have():
         rng = random.Random(seed)
         batch = random_batch(rng, rng.choice([MAX_BATCH, rng.randint(20, MAX_BATCH), 5000]))
         with server(is_new=True, has_data=seed % 10 == 0) as (process, client):
-            wide = ["OPEN wide 5000", "SAMPLE wide s 0" + " 123456789.123456" * 5000, "CLOSE wide"]
-            assert client.ask_all(wide) == ["OK", "OK", "OK 1"]
+            add_wide_result(client)
             with Client() as reader:
                 reader.socket.sendall(batch.replace("?", "a").encode())
                 reader.socket.shutdown(socket.SHUT_WR)
@@ -191,8 +194,7 @@ def however_its_sender_leaves_a_batch_does_what_it_would_have():
                     script.socket.recv(1)
                 if before == "reset":
                     script.ask("RUNS")
-                    linger = struct.pack("ii", 1, 0)
-                    script.socket.setsockopt(socket.SOL_SOCKET, socket.SO_LINGER, linger)
+                    script.reset_on_close()
 
                 # A server that's busy only finds the batch once its sender has gone. Otherwise HELLO
                 # could end the connection before it's reset, and there'd be nothing to warn of.

@@ -2,9 +2,12 @@
 # port in PORT.
 import itertools
 import os
+import re
 import select
 import shutil
+import signal
 import socket
+import struct
 import subprocess
 import time
 from contextlib import contextmanager
@@ -33,6 +36,10 @@ class Client:
     def close(self):
         self.replies.close()
         self.socket.close()
+
+    # Makes `close` reset the connection.
+    def reset_on_close(self):
+        self.socket.setsockopt(socket.SOL_SOCKET, socket.SO_LINGER, struct.pack("ii", 1, 0))
 
     def send(self, *lines):
         self.socket.sendall("".join(line + "\n" for line in lines).encode())
@@ -91,6 +98,19 @@ def server(memory="1G", is_new=False, has_data=True, log=None, while_loading=lam
         process.wait()
 
 
+def stop(process, by=signal.SIGTERM):
+    process.send_signal(by)
+    assert process.wait(30) == 0
+
+
+# Yields a client of a new server that has no folder, which then has to stop cleanly.
+@contextmanager
+def server_without_data(memory):
+    with server(memory, is_new=True, has_data=False) as (process, client):
+        yield client
+        stop(process)
+
+
 def peak_memory(process):
     status = Path(f"/proc/{process.pid}/status").read_text()
     return int(status.split("VmHWM:")[1].split()[0]) << 10
@@ -101,12 +121,13 @@ def count_logged(text):
         return sum(text in line for line in log)
 
 
-# Returns how many of the lines were taken before the server was full.
-def fill(client, line_for):
-    for taken in itertools.count(0, 100):
-        replies = client.ask_all(line_for(n) for n in range(taken, taken + 100))
+# Returns how many of the lines were taken before the server was full. Their replies have to match
+# the pattern `wanted`. Unless `at_once` is 1, some later lines are sent too, and may be taken.
+def fill(client, line_for, wanted=r"OK( \d+)?", at_once=100):
+    for taken in itertools.count(0, at_once):
+        replies = client.ask_all(line_for(n) for n in range(taken, taken + at_once))
         for n, reply in enumerate(replies):
-            if not reply.startswith("OK"):
+            if not re.fullmatch(wanted, reply):
                 assert reply.startswith("ERR server_full "), reply
                 return taken + n
 
@@ -115,11 +136,7 @@ def fill(client, line_for):
 def fill_with_samples(client):
     client.expect(f"OPEN r {MAX_CHANNELS}", "OK")
     client.expect(f"BLANK r 0{ONES}", "OK 0")
-    held = 0
-    while (reply := client.ask(f"SAMPLE r s{held} {held + 1}{ONES}")) == "OK":
-        held += 1
-    assert reply.startswith("ERR server_full "), reply
-    return held
+    return fill(client, lambda n: f"SAMPLE r s{n} {n + 1}{ONES}", "OK", at_once=1)
 
 
 def run_checks(*checks):

@@ -6,7 +6,6 @@ import os
 import random
 import signal
 import socket
-import struct
 import subprocess
 import termios
 import time
@@ -14,24 +13,9 @@ from concurrent.futures import ThreadPoolExecutor
 from contextlib import ExitStack, contextmanager
 from fractions import Fraction
 
-from harness import MAX_CHANNELS, MAX_LINE, MAX_MILLIONTHS, MAX_SAMPLES, MAX_TIME, ONES, PORT
-from harness import Client, count_logged, fill, run_checks
-
-
-@contextmanager
-def server(memory):
-    command = [os.environ["PROGRAM"], "--listen", f"127.0.0.1:{PORT}"]
-    environment = {**os.environ, "STET_MEMORY": memory}
-    with open("log", "w") as log:
-        process = subprocess.Popen(command, env=environment, stdout=subprocess.PIPE, stderr=log)
-    try:
-        assert process.stdout.readline().startswith(b"listening on")
-        with Client() as client:
-            yield client
-        process.terminate()
-        assert process.wait(30) == 0
-    finally:
-        process.kill()
+from harness import MAX_CHANNELS, MAX_LINE, MAX_MILLIONTHS, MAX_SAMPLES, MAX_TIME, ONES
+from harness import Client, command, count_logged, fill, fill_with_samples, run_checks
+from harness import server_without_data, stop
 
 
 # Yields the process and its terminal. Closing that hangs up on it, as closing a window does.
@@ -40,7 +24,7 @@ def server_in_terminal(log_to="file"):
     outer, inner = os.openpty()
     with open("log", "w") as log:
         process = subprocess.Popen(
-            [os.environ["PROGRAM"], "--listen", f"127.0.0.1:{PORT}"],
+            command(has_data=False),
             stdin=inner,
             stdout=inner,
             stderr={"file": log, "terminal": inner, "pipe": subprocess.PIPE}[log_to],
@@ -70,7 +54,7 @@ def widest_scans_match_exact_fractions():
         for sign in (1, -1, 1)
     )
     times = [0, 1, MAX_TIME // 2, rng.randrange(MAX_TIME), MAX_TIME]
-    with server("1G") as client:
+    with server_without_data("1G") as client:
         client.expect(f"OPEN r {MAX_CHANNELS}", "OK")
         client.expect(f"BLANK r 0 {words(first)}", "OK 0")
         for at in times:
@@ -100,7 +84,7 @@ def readings_are_rounded_as_exact_fractions_are():
     floats = [rng.uniform(-1, 1) * 10.0 ** rng.randint(-12, 12) for _ in range(MAX_CHANNELS)]
     scans = [[repr(x) for x in floats], [f"{x:.18e}" for x in floats]]
     scans += [[random_number(rng) for _ in range(MAX_CHANNELS)] for _ in range(10)]
-    with server("1G") as client:
+    with server_without_data("1G") as client:
         for n, scan in enumerate(scans):
             client.expect(f"OPEN r{n} {MAX_CHANNELS}", "OK")
             client.expect(f"SAMPLE r{n} s 0 {' '.join(scan)}", "OK")
@@ -117,12 +101,11 @@ def readings_are_rounded_as_exact_fractions_are():
 
 
 def one_blank_releases_a_full_run_to_many_waiting_clients():
-    with server("2G") as client, ExitStack() as clients:
+    with server_without_data("2G") as client, ExitStack() as clients:
         client.expect("OPEN r 32", "OK")
         client.expect("BLANK r 0" + " 0" * 32, "OK 0")
-        for start in range(1, MAX_SAMPLES, 1000):
-            client.send(*(f"SAMPLE r s{n} {n}" + " 7" * 32 for n in range(start, start + 1000)))
-            assert all(client.receive() == "OK" for _ in range(1000))
+        lines = (f"SAMPLE r s{n} {n}" + " 7" * 32 for n in range(1, MAX_SAMPLES + 1))
+        assert set(client.ask_all(lines)) == {"OK"}
         assert client.ask("SAMPLE r extra 1" + " 7" * 32).startswith("ERR run_full ")
         assert client.ask("SAMPLE r s1 1" + " 7" * 32).startswith("ERR sample_exists ")
 
@@ -142,29 +125,21 @@ def one_blank_releases_a_full_run_to_many_waiting_clients():
 
 
 def a_full_server_still_corrects_what_it_holds():
-    ones = " 1" * MAX_CHANNELS
-    with server("128M") as client:
-        client.expect(f"OPEN r {MAX_CHANNELS}", "OK")
-        client.expect(f"BLANK r 0{ones}", "OK 0")
-        held = 0
-        while (reply := client.ask(f"SAMPLE r s{held} 1{ones}")) == "OK":
-            held += 1
-        assert reply.startswith("ERR server_full ") and held > 500, (held, reply)
-        assert client.ask(f"SAMPLE r s0 1{ones}").startswith("ERR sample_exists ")
+    with server_without_data("128M") as client:
+        held = fill_with_samples(client)
+        assert held > 500, held
+        assert client.ask(f"SAMPLE r s0 1{ONES}").startswith("ERR sample_exists ")
         assert client.ask(f"RESULT r s{held}").startswith("ERR no_such_sample ")
 
-        client.expect(f"BLANK r 2{ones}", f"OK {held}")
-        at = 3
-        while (reply := client.ask(f"BLANK r {at}{ones}")) == "OK 0":
-            at += 1
-        assert reply.startswith("ERR server_full "), reply
+        client.expect(f"BLANK r 1000000{ONES}", f"OK {held}")
+        fill(client, lambda n: f"BLANK r {1000001 + n}{ONES}", "OK 0", at_once=1)
         assert client.ask("OPEN q 1").startswith("ERR server_full ")
-        client.expect("RESULT r s0", "CORRECTED 0 2" + " 0" * MAX_CHANNELS)
+        client.expect("RESULT r s0", "CORRECTED 0 1000000" + " 0" * MAX_CHANNELS)
 
         client.expect("CLOSE r", "OK 0")
         client.expect("FORGET r", "OK")
         client.expect(f"OPEN q {MAX_CHANNELS}", "OK")
-        client.expect(f"SAMPLE q s 1{ones}", "OK")
+        client.expect(f"SAMPLE q s 1{ONES}", "OK")
     assert count_logged("warn: unbracketed ") == 1
 
 
@@ -182,8 +157,7 @@ def ask_on_many_connections(line, connections):
 def the_longest_list_is_whole_and_crowds_out_no_scan():
     names = [f"{n:064}" for n in range(MAX_SAMPLES)]
     listed = "LIST closed -" + "".join(f" {name}:unbracketed" for name in names)
-    ones = " 1" * MAX_CHANNELS
-    with server("96M") as client, ExitStack() as clients:
+    with server_without_data("96M") as client, ExitStack() as clients:
         client.expect("OPEN r 1", "OK")
         assert set(client.ask_all(f"SAMPLE r {name} 5 1" for name in names)) == {"OK"}
         client.expect("CLOSE r", f"OK {MAX_SAMPLES}")
@@ -195,17 +169,17 @@ def the_longest_list_is_whole_and_crowds_out_no_scan():
             script.send("LIST r")
         time.sleep(1)
         client.expect(f"OPEN wide {MAX_CHANNELS}", "OK")
-        client.expect(f"SAMPLE wide s 1{ones}", "OK")
+        client.expect(f"SAMPLE wide s 1{ONES}", "OK")
         client.expect("LIST wide", "LIST open - s:held")
         clients.close()
 
         assert ask_on_many_connections("LIST r", 20) == {listed}
-        fill(client, lambda n: f"BLANK wide {n}{ones}")
+        fill(client, lambda n: f"BLANK wide {n}{ONES}")
         assert ask_on_many_connections("LIST r", 20) == {listed}
 
 
 def a_server_that_is_full_of_runs_lists_them_all():
-    with server("128M") as client:
+    with server_without_data("128M") as client:
         opened = fill(client, lambda n: f"OPEN {10**9 - n:064} 1")
         (reply,) = ask_on_many_connections("RUNS", 8)
         assert len(reply) > 16 << 20  # That's more than a connection's own memory.
@@ -217,7 +191,7 @@ def a_server_that_is_full_of_runs_lists_them_all():
 # At these limits, the last OPEN makes the table of runs grow into the memory that's kept for blanks.
 def blanks_do_not_then_take_the_memory_that_the_list_needs():
     for memory in ("92M", "110M"):
-        with server(memory) as client:
+        with server_without_data(memory) as client:
             scans = [f"BLANK w 0{ONES}", f"SAMPLE w s 0{ONES}"]
             assert client.ask_all([f"OPEN w {MAX_CHANNELS}", *scans]) == ["OK", "OK 0", "OK"]
             opened = fill(client, lambda n: f"OPEN {n:064} 1")
@@ -226,7 +200,7 @@ def blanks_do_not_then_take_the_memory_that_the_list_needs():
 
 
 def a_connection_with_no_room_is_told_so():
-    with server("64M") as client, ExitStack() as clients:
+    with server_without_data("64M") as client, ExitStack() as clients:
         client.expect("OPEN r 1", "OK")
         for _ in range(200):
             reply = clients.enter_context(Client()).ask("RESULT r s")
@@ -237,7 +211,7 @@ def a_connection_with_no_room_is_told_so():
 
 
 def scripts_that_gave_up_waiting_do_not_lock_out_the_blank():
-    with server("64M") as client:  # This has room for 32 connections.
+    with server_without_data("64M") as client:  # This has room for 32 connections.
         client.expect("OPEN r 1", "OK")
         client.expect("BLANK r 0 2", "OK 0")
         client.expect("SAMPLE r s 50 100", "OK")
@@ -267,7 +241,7 @@ def no_crowd_of_waits_keeps_out_a_client_that_would_end_them():
         line, result = rng.choice(
             [("BLANK r 100 6", "CORRECTED 0 100 {}"), ("CLOSE r", "UNBRACKETED {}")]
         )
-        with server(f"{megabytes}M") as client, ExitStack() as clients:
+        with server_without_data(f"{megabytes}M") as client, ExitStack() as clients:
             client.expect("OPEN r 1", "OK")
             client.expect("BLANK r 0 -6", "OK 0")  # So the drift is 0 at the samples' time.
             for sample in range(5):
@@ -280,8 +254,7 @@ def no_crowd_of_waits_keeps_out_a_client_that_would_end_them():
                 ask_with_long_waits(script, samples, client)
                 manner = rng.choice(manners)
                 if manner == "resets":
-                    linger = struct.pack("ii", 1, 0)
-                    script.socket.setsockopt(socket.SOL_SOCKET, socket.SO_LINGER, linger)
+                    script.reset_on_close()
                 if manner in ("closes", "resets") or script.has_reply():
                     script.close()
                     continue
@@ -296,7 +269,7 @@ def no_crowd_of_waits_keeps_out_a_client_that_would_end_them():
 
 
 def three_quarters_of_the_connections_may_wait():
-    with server("64M") as client, ExitStack() as clients:
+    with server_without_data("64M") as client, ExitStack() as clients:
         client.expect("OPEN r 1", "OK")
         client.expect("SAMPLE r s0 50 100", "OK")
         scripts = [clients.enter_context(Client()) for _ in range(24)]
@@ -308,9 +281,9 @@ def three_quarters_of_the_connections_may_wait():
 
 
 def a_second_server_cannot_take_the_port():
-    with server("64M") as client:
-        command = [os.environ["PROGRAM"], "--listen", f"127.0.0.1:{PORT}"]
-        assert subprocess.run(command, capture_output=True, timeout=60).returncode == 1
+    with server_without_data("64M") as client:
+        second = subprocess.run(command(has_data=False), capture_output=True, timeout=60)
+        assert second.returncode == 1
         client.expect("OPEN r 1", "OK")
 
 
@@ -329,8 +302,7 @@ def closing_the_terminal_loses_no_sample():
         assert script.receive() == "CORRECTED 0 10 7"
         with Client() as newcomer:
             newcomer.expect("SAMPLE r b 15 9", "OK")
-        process.terminate()
-        assert process.wait(30) == 0
+        stop(process)
     assert count_logged('sample="a"') == count_logged('info: corrected run="r" sample="a"') == 1
     assert count_logged('sample="b"') == count_logged('warn: unbracketed run="r" sample="b"') == 1
 

@@ -12,7 +12,7 @@ from concurrent.futures import ThreadPoolExecutor
 from pathlib import Path
 
 from harness import DATA, MAX_CHANNELS, MAX_SAMPLES, PORT, WIDEST
-from harness import Client, command, count_logged, fill, peak_memory, run_checks, server
+from harness import Client, command, count_logged, fill, peak_memory, run_checks, server, stop
 
 
 def hang_up_once_loading(process):
@@ -37,8 +37,7 @@ def a_full_run_comes_back_whole_through_a_hang_up():
         client.expect("LIST r", " ".join(["LIST open 500", *words]))
         client.expect(f"RESULT r {names[9]}", "CORRECTED 0 500 -3")
         assert client.ask("SAMPLE r extra 600 7").startswith("ERR run_full ")
-        process.send_signal(signal.SIGINT)
-        assert process.wait(30) == 0
+        stop(process, signal.SIGINT)
     assert count_logged("info: corrected ") == 500 and count_logged("unbracketed") == 0
     assert count_logged(f"samples still held count={MAX_SAMPLES - 500}") == 1
 
@@ -94,10 +93,7 @@ def a_full_server_withdraws_its_blanks_and_they_stay_gone():
     with server("64M", is_new=True) as (_, client):
         client.expect(f"OPEN r {MAX_CHANNELS}", "OK")
         client.expect(f"SAMPLE r s 100000{WIDEST}", "OK")
-        blanks = 0
-        while (reply := client.ask(f"BLANK r {blanks}{WIDEST}")) == "OK 0":
-            blanks += 1
-        assert reply.startswith("ERR server_full "), reply
+        blanks = fill(client, lambda n: f"BLANK r {n}{WIDEST}", "OK 0", at_once=1)
         assert set(client.ask_all(f"WITHDRAW r {n}" for n in reversed(range(1, blanks)))) == {"OK"}
         client.expect(f"SAMPLE r t 1{WIDEST}", "OK")  # The withdrawals have freed their memory.
 
