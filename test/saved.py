@@ -12,7 +12,7 @@ from concurrent.futures import ThreadPoolExecutor
 from pathlib import Path
 
 from harness import DATA, MAX_CHANNELS, MAX_SAMPLES, PORT, WIDEST
-from harness import Client, command, count_logged, fill, peak_memory, run_checks, server, stop
+from harness import Client, command, count_logged, fill, run_checks, server, stop
 
 
 def hang_up_once_loading(process):
@@ -40,25 +40,6 @@ def a_full_run_comes_back_whole_through_a_hang_up():
         stop(process, signal.SIGINT)
     assert count_logged("info: corrected ") == 500 and count_logged("unbracketed") == 0
     assert count_logged(f"samples still held count={MAX_SAMPLES - 500}") == 1
-
-
-def a_full_server_starts_again_in_the_same_memory():
-    # A list that's read back could have room to spare, and most of all just past a power of two.
-    for channels in (MAX_CHANNELS, 4097, 129):
-        values = " -999999999999.999999" * channels
-        with server("64M", is_new=True) as (process, client):
-            client.expect(f"OPEN r {channels}", "OK")
-            fill(client, lambda n: f"SAMPLE r s{n} 0{values}")
-            fill(client, lambda n: f"BLANK r {n}{values}")
-            listed = client.ask("LIST r")
-
-        with server("64M") as (process, client):
-            client.expect("LIST r", listed)
-            client.expect("RESULT r s0", "CORRECTED 0 0" + " 0" * channels)
-            assert peak_memory(process) < 56 << 20, (channels, peak_memory(process))
-            client.expect("CLOSE r", "OK 0")
-            client.expect("FORGET r", "OK")
-            client.expect("OPEN r 1", "OK")
 
 
 def a_blank_is_withdrawn_from_a_folder_that_an_earlier_server_wrote():
@@ -202,7 +183,6 @@ def a_folder_that_is_in_use_or_damaged_stops_the_server():
 
 run_checks(
     a_full_run_comes_back_whole_through_a_hang_up,
-    a_full_server_starts_again_in_the_same_memory,
     a_blank_is_withdrawn_from_a_folder_that_an_earlier_server_wrote,
     a_full_server_withdraws_its_blanks_and_they_stay_gone,
     a_rewrite_keeps_samples_that_arrived_out_of_order,

@@ -3,28 +3,48 @@
 # limit. A simulation has none.
 import random
 import shutil
+from contextlib import contextmanager
+from tempfile import TemporaryDirectory
 
 from harness import DATA, IS_SLOW, MAX_CHANNELS, MAX_SAMPLES, ONES, WIDEST
 from harness import NoStart, count_logged, fill, fill_with_samples, peak_memory, run_checks, server
 
 
-# Returns whether a server starts on the folder. If it does, it has to give these replies. They may
-# change the folder, so that's then put back.
-def starts_and_serves(megabytes, exchanges):
-    shutil.copytree(DATA, "original")
-    complaints = count_logged("memory is too short")
-    try:
-        with server(f"{megabytes}M") as (_, client):
+# A server has to start on the folder and give these replies. They may change the folder, so that's
+# then put back. Returns the most memory that the server used.
+def expect_to_serve(megabytes, exchanges):
+    with TemporaryDirectory(dir=".") as spare:
+        original = shutil.copytree(DATA, f"{spare}/original")
+        with server(f"{megabytes}M") as (process, client):
             client.socket.settimeout(20)
             for line, reply in exchanges:
                 assert client.ask(line) == reply, (megabytes, line[:40])
+            peak = peak_memory(process)
+        shutil.rmtree(DATA)
+        shutil.move(original, DATA)
+    return peak
+
+
+# A start in here may exit with 1, so long as it logs that memory is too short.
+@contextmanager
+def memory_may_be_too_short():
+    complaints = count_logged("memory is too short")
+    try:
+        yield
     except NoStart as ending:
         assert ending.args == (1,) and count_logged("memory is too short") == complaints + 1
-        shutil.rmtree("original")
-        return False
-    shutil.rmtree(DATA)
-    shutil.move("original", DATA)
-    return True
+
+
+# Where the line between the two falls isn't promised. What this rules out is a server that listens
+# and then can't answer, or that ends without saying why.
+def expect_to_serve_or_say_so(megabytes, exchanges):
+    with memory_may_be_too_short():
+        expect_to_serve(megabytes, exchanges)
+
+
+def expect_no_start(megabytes):
+    with memory_may_be_too_short(), server(f"{megabytes}M"):
+        raise AssertionError(f"the server started in {megabytes} MB")
 
 
 def a_start_with_too_little_memory_says_so_and_loses_nothing():
@@ -41,14 +61,39 @@ def a_start_with_too_little_memory_says_so_and_loses_nothing():
         ("FORGET r", "OK"),
     ]
     for megabytes in (64, 256, *range(288, 385, 16)):
-        starts_and_serves(megabytes, exchanges)
-    assert starts_and_serves(400, exchanges) and starts_and_serves(1024, exchanges)
+        expect_to_serve_or_say_so(megabytes, exchanges)
+    for megabytes in (400, 1024):
+        expect_to_serve(megabytes, exchanges)
 
 
-def a_server_that_was_full_of_samples_starts_again_and_takes_their_blank():
-    with server("256M", is_new=True) as (_, client):
-        held = fill_with_samples(client)
-    assert starts_and_serves(256, [(f"BLANK r 1000000{ONES}", f"OK {held}")])
+# Each of these two fills a new server, and returns the exchanges to expect after a restart.
+def save_held_samples(megabytes):
+    with server(f"{megabytes}M", is_new=True) as (_, client):
+        return [(f"BLANK r 1000000{ONES}", f"OK {fill_with_samples(client)}")]
+
+
+def save_samples_and_blanks(megabytes, channels):
+    values = " -999999999999.999999" * channels
+    with server(f"{megabytes}M", is_new=True) as (_, client):
+        client.expect(f"OPEN r {channels}", "OK")
+        fill(client, lambda n: f"SAMPLE r s{n} 0{values}")
+        fill(client, lambda n: f"BLANK r {n}{values}")
+        return [
+            ("LIST r", client.ask("LIST r")),
+            ("RESULT r s0", "CORRECTED 0 0" + " 0" * channels),
+            ("CLOSE r", "OK 0"),
+            ("FORGET r", "OK"),
+            ("OPEN r 1", "OK"),
+        ]
+
+
+def a_full_server_starts_again_in_the_same_memory():
+    expect_to_serve(256, save_held_samples(256))
+
+    # A list that's read back could have room to spare, and most of all just past a power of two.
+    for channels in (MAX_CHANNELS, 4097, 129):
+        peak = expect_to_serve(64, save_samples_and_blanks(64, channels))
+        assert peak < 56 << 20, (channels, peak)
 
 
 def samples_of(channels, name_size):
@@ -72,6 +117,7 @@ FILLINGS = {
 
 
 def check_limits(filling, megabytes):
+    print(f"{filling} in {megabytes} MB")
     with server(f"{megabytes}M", is_new=True) as (_, client):
         client.ask_all([f"OPEN w {MAX_CHANNELS}", f"BLANK w 0{ONES}", f"SAMPLE w s 0{WIDEST}"])
         fill(client, FILLINGS[filling])
@@ -79,12 +125,12 @@ def check_limits(filling, megabytes):
         exchanges = [(line, client.ask(line)) for line in ("RUNS", "RESULT w s", "LIST r0")]
 
     exchanges += [("CLOSE r0", f"OK {exchanges[-1][1].count(':held')}"), ("FORGET r0", "OK")]
-    assert starts_and_serves(megabytes, exchanges), (filling, megabytes)
+    expect_to_serve(megabytes, exchanges)
     for less in range(max(16, megabytes * 2 // 3), megabytes):
-        starts_and_serves(less, exchanges)
+        expect_to_serve_or_say_so(less, exchanges)
 
 
-def a_full_server_starts_again_and_with_less_memory_serves_or_says_so():
+def whatever_filled_a_server_only_a_lower_limit_is_too_short():
     rng = random.Random(1)
     for filling in FILLINGS if IS_SLOW else list(FILLINGS)[:2]:
         for megabytes in (16, 24, rng.randint(32, 64)) if IS_SLOW else (22,):
@@ -96,7 +142,7 @@ def forgotten_runs_need_no_memory_and_a_start_stays_within_its_limit():
     with server("1G", is_new=True) as (_, client):
         client.ask_all(["OPEN q 1", "CLOSE q", "FORGET q", "OPEN q 1", f"OPEN r {MAX_CHANNELS}"])
         assert set(client.ask_all(f"SAMPLE r s{n} 1{ONES}" for n in range(1500))) == {"OK"}
-    assert not starts_and_serves(32, [])
+    expect_no_start(32)
 
     with server("1G") as (_, client):
         client.ask_all(["CLOSE r", "FORGET r", "OPEN r 1", "BLANK r 0 0", "SAMPLE r s 0 0"])
@@ -127,8 +173,8 @@ def a_name_that_was_forgotten_twice_keeps_its_last_run_in_little_memory():
 
 run_checks(
     a_start_with_too_little_memory_says_so_and_loses_nothing,
-    a_server_that_was_full_of_samples_starts_again_and_takes_their_blank,
-    a_full_server_starts_again_and_with_less_memory_serves_or_says_so,
+    a_full_server_starts_again_in_the_same_memory,
+    whatever_filled_a_server_only_a_lower_limit_is_too_short,
     forgotten_runs_need_no_memory_and_a_start_stays_within_its_limit,
     a_name_that_was_forgotten_twice_keeps_its_last_run_in_little_memory,
 )
