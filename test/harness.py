@@ -139,6 +139,16 @@ def fill_with_samples(client):
     return fill(client, lambda n: f"SAMPLE r s{n} {n + 1}{ONES}", "OK", at_once=1)
 
 
+# Asks for these samples of the run r, whose s0 has to be held. Returns once the server has either
+# answered the first request or begun to wait.
+def ask_with_long_waits(script, samples, bystander):
+    script.send("RESULT r s0 0", *(f"RESULT r s{sample} 3600000" for sample in samples))
+    reply = script.socket.recv(len("PENDING\n"), socket.MSG_WAITALL)
+    assert reply == b"PENDING\n", reply
+    for _ in range(3):  # Requests are taken in order, so these come after the script's.
+        bystander.expect("RESULT r s0 0", "PENDING")
+
+
 def run_checks(*checks):
     for check in checks:
         began = time.monotonic()

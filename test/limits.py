@@ -1,103 +1,16 @@
 #!/usr/bin/env python3
-# Checks the built server for what a simulation can't show: real sockets and terminals, the largest
-# sizes and a full memory.
-import fcntl
-import os
+# Checks the built server at its limits: a full run, a full memory, no more room for connections or
+# waits, and a port that's taken.
 import random
-import signal
 import socket
 import subprocess
-import termios
 import time
 from concurrent.futures import ThreadPoolExecutor
-from contextlib import ExitStack, contextmanager
-from fractions import Fraction
+from contextlib import ExitStack
 
-from harness import MAX_CHANNELS, MAX_LINE, MAX_MILLIONTHS, MAX_SAMPLES, MAX_TIME, ONES
-from harness import Client, command, count_logged, fill, fill_with_samples, run_checks
-from harness import server_without_data, stop
-
-
-# Yields the process and its terminal. Closing that hangs up on it, as closing a window does.
-@contextmanager
-def server_in_terminal(log_to="file"):
-    outer, inner = os.openpty()
-    with open("log", "w") as log:
-        process = subprocess.Popen(
-            command(has_data=False),
-            stdin=inner,
-            stdout=inner,
-            stderr={"file": log, "terminal": inner, "pipe": subprocess.PIPE}[log_to],
-            start_new_session=True,
-            preexec_fn=lambda: fcntl.ioctl(0, termios.TIOCSCTTY, 0),
-        )
-    os.close(inner)
-    try:
-        with open(outer, "rb") as terminal:
-            assert terminal.readline().startswith(b"listening on")
-            yield process, terminal
-    finally:
-        process.kill()
-
-
-def words(millionths):
-    return " ".join(
-        f"{'-' if n < 0 else ''}{abs(n) // 10**6}.{abs(n) % 10**6:06}" for n in millionths
-    )
-
-
-def widest_scans_match_exact_fractions():
-    rng = random.Random(1)
-    first, raw, last = (
-        [sign * MAX_MILLIONTHS]
-        + [rng.randint(-MAX_MILLIONTHS, MAX_MILLIONTHS) for _ in range(MAX_CHANNELS - 1)]
-        for sign in (1, -1, 1)
-    )
-    times = [0, 1, MAX_TIME // 2, rng.randrange(MAX_TIME), MAX_TIME]
-    with server_without_data("1G") as client:
-        client.expect(f"OPEN r {MAX_CHANNELS}", "OK")
-        client.expect(f"BLANK r 0 {words(first)}", "OK 0")
-        for at in times:
-            client.expect(f"SAMPLE r {at} {at} {words(raw)}", "OK")
-        client.expect(f"BLANK r {MAX_TIME} {words(last)}", "OK 4")
-        for at in times:
-            share = Fraction(at, MAX_TIME)
-            wanted = [r - round(a + (b - a) * share) for a, r, b in zip(first, raw, last)]
-            reply = client.ask(f"RESULT r {at}").split()
-            assert reply[0] == "CORRECTED"
-            assert [Fraction(word) * 10**6 for word in reply[3:]] == wanted
-
-
-# Ties, and numbers just beside them, are common here.
-def random_number(rng):
-    whole = "0" * rng.randrange(3) + str(rng.randrange(10 ** rng.randrange(13)))
-    places = "".join(rng.choices(rng.choice(["0123456789", "09"]), k=6))
-    rest = rng.choice(["", "5", "5000", "50001", "49999", str(rng.randrange(10**9))])
-    digits = whole + (places + rest if rest else places[: rng.randrange(7)])
-    point = rng.choice([len(whole), rng.randint(0, len(digits))])
-    exponent = "" if point == len(whole) else f"{rng.choice('eE')}{len(whole) - point:+03}"
-    return f"{rng.choice(['', '+', '-'])}{digits[:point]}.{digits[point:]}{exponent}"
-
-
-def readings_are_rounded_as_exact_fractions_are():
-    rng = random.Random(1)
-    floats = [rng.uniform(-1, 1) * 10.0 ** rng.randint(-12, 12) for _ in range(MAX_CHANNELS)]
-    scans = [[repr(x) for x in floats], [f"{x:.18e}" for x in floats]]
-    scans += [[random_number(rng) for _ in range(MAX_CHANNELS)] for _ in range(10)]
-    with server_without_data("1G") as client:
-        for n, scan in enumerate(scans):
-            client.expect(f"OPEN r{n} {MAX_CHANNELS}", "OK")
-            client.expect(f"SAMPLE r{n} s 0 {' '.join(scan)}", "OK")
-            client.expect(f"CLOSE r{n}", "OK 1")
-            readings = client.ask(f"RESULT r{n} s").split()[1:]
-            for sent, reading in zip(scan, readings, strict=True):
-                assert Fraction(reading) == round(Fraction(sent), 6), (sent, reading)
-
-        # The last byte of the longest line breaks a tie.
-        client.expect("OPEN long 1", "OK")
-        client.expect("BLANK long 0 0", "OK 0")
-        client.expect("SAMPLE long s 0 0.0000005".ljust(MAX_LINE - 1, "0") + "1", "OK")
-        client.expect("RESULT long s", "CORRECTED 0 0 0.000001")
+from harness import MAX_CHANNELS, MAX_SAMPLES, ONES
+from harness import Client, ask_with_long_waits, command, count_logged, fill, fill_with_samples
+from harness import run_checks, server_without_data
 
 
 def one_blank_releases_a_full_run_to_many_waiting_clients():
@@ -224,15 +137,6 @@ def scripts_that_gave_up_waiting_do_not_lock_out_the_blank():
             instrument.expect("RESULT r s", "CORRECTED 0 100 96")
 
 
-# Returns once the server has either answered the first of these requests or begun to wait.
-def ask_with_long_waits(script, samples, bystander):
-    script.send("RESULT r s0 0", *(f"RESULT r s{sample} 3600000" for sample in samples))
-    reply = script.socket.recv(len("PENDING\n"), socket.MSG_WAITALL)
-    assert reply == b"PENDING\n", reply
-    for _ in range(3):  # Requests are taken in order, so these come after the script's.
-        bystander.expect("RESULT r s0 0", "PENDING")
-
-
 def no_crowd_of_waits_keeps_out_a_client_that_would_end_them():
     for seed in range(12):
         rng = random.Random(seed)
@@ -287,77 +191,15 @@ def a_second_server_cannot_take_the_port():
         client.expect("OPEN r 1", "OK")
 
 
-def closing_the_terminal_loses_no_sample():
-    with server_in_terminal() as (process, terminal), Client() as client, Client() as script:
-        client.expect("OPEN r 1", "OK")
-        client.expect("BLANK r 0 2", "OK 0")
-        client.expect("SAMPLE r a 5 10", "OK")
-        script.send("RESULT r a")
-        terminal.close()
-        process.send_signal(signal.SIGHUP)
-        time.sleep(1)
-        assert process.poll() is None, f"the server ended with {process.returncode}"
-
-        client.expect("BLANK r 10 4", "OK 1")
-        assert script.receive() == "CORRECTED 0 10 7"
-        with Client() as newcomer:
-            newcomer.expect("SAMPLE r b 15 9", "OK")
-        stop(process)
-    assert count_logged('sample="a"') == count_logged('info: corrected run="r" sample="a"') == 1
-    assert count_logged('sample="b"') == count_logged('warn: unbracketed run="r" sample="b"') == 1
-
-
-def hang_up(process, terminal):
-    terminal.close()
-    if process.stderr:
-        process.stderr.close()  # A reader such as tee ends with the terminal.
-    process.send_signal(signal.SIGHUP)
-
-
-def no_hang_up_changes_anything_wherever_the_log_goes():
-    for seed in range(18):
-        rng = random.Random(seed)
-        log_to = ["file", "terminal", "pipe"][seed % 3]
-        count = rng.choice([1, 20, 500])  # The log of 500 is more than a terminal holds.
-        steps = [("OPEN r 1", "OK"), ("BLANK r 0 2", "OK 0")]
-        steps += [(f"SAMPLE r s{n} {5 if n < count else 15} 9", "OK") for n in range(2 * count)]
-        steps += [("BLANK r 10 2", f"OK {count}"), ("RESULT r s0", "CORRECTED 0 10 7")]
-        moments = [rng.choice([0, rng.randrange(len(steps)), len(steps) - 1]) for _ in range(2)]
-        with server_in_terminal(log_to) as (process, terminal):
-            with Client() as client, Client() as script:
-                for moment, (line, reply) in enumerate(steps):
-                    if moment in moments:
-                        hang_up(process, terminal)
-                    client.expect(line, reply)
-                    if line.startswith("SAMPLE r s0 "):
-                        ask_with_long_waits(script, [0], client)
-                assert script.receive() == "CORRECTED 0 10 7", seed
-            with Client() as newcomer:
-                newcomer.expect(f"RESULT r s{count} 0", "PENDING")
-
-            process.send_signal(rng.choice([signal.SIGTERM, signal.SIGINT]))
-            deadline = time.monotonic() + 30
-            while process.poll() is None and time.monotonic() < deadline:
-                hang_up(process, terminal)  # Nor may one cut the shutdown short.
-                time.sleep(0.001)
-            assert process.returncode == 0, seed
-        if log_to == "file":
-            assert count_logged("info: corrected ") == count_logged("warn: unbracketed ") == count
-
-
 run_checks(
-    widest_scans_match_exact_fractions,
-    readings_are_rounded_as_exact_fractions_are,
     one_blank_releases_a_full_run_to_many_waiting_clients,
     a_full_server_still_corrects_what_it_holds,
     the_longest_list_is_whole_and_crowds_out_no_scan,
     a_server_that_is_full_of_runs_lists_them_all,
     blanks_do_not_then_take_the_memory_that_the_list_needs,
     a_connection_with_no_room_is_told_so,
-    no_crowd_of_waits_keeps_out_a_client_that_would_end_them,
     scripts_that_gave_up_waiting_do_not_lock_out_the_blank,
+    no_crowd_of_waits_keeps_out_a_client_that_would_end_them,
     three_quarters_of_the_connections_may_wait,
     a_second_server_cannot_take_the_port,
-    no_hang_up_changes_anything_wherever_the_log_goes,
-    closing_the_terminal_loses_no_sample,
 )
