@@ -32,7 +32,6 @@
     README.md gives the limit of that, under "Starting with less memory".
 
 ## Other rules
-- A blank's drift is its own reading, and is subtracted, channel by channel.
 - A scan is a blank or a sample from the moment it's announced, and can't be marked afterward.
 - Samples may arrive out of order, as long as none is earlier than the last blank. A blank releases
   the held samples up to its own time, and later ones stay held. The run's first blank flags the

@@ -1,51 +1,91 @@
 # Bracketed blank drift server
 
-A TCP server that holds each spectrometer sample until a later blank brackets it. It then draws a
-straight line between the nearest blank on each side, and subtracts the drift at the sample's time.
+An emission spectrometer's lamp drifts during the day. This server corrects your readings for that
+drift. Instruments and bench scripts send it their scans over TCP, as lines of text, and ask it for
+the corrected results. Each scan has a time, and one intensity for each channel.
+
+- A **blank** is a scan with nothing in it to measure, so whatever it reads is the drift at that time.
+- A **sample** is a scan of something that you want measured, and you give it a name.
+- A **run** is a named series of blanks and samples from one instrument, such as a day's work.
+
+The server holds each sample until a later blank arrives, so that two blanks *bracket* it. It then
+draws a straight line between the nearest blank on each side, and subtracts the drift at the sample's
+time, channel by channel. A sample that can't get a blank on each side keeps its raw intensities, and
+is flagged as *unbracketed*. Either way the sample is then *released*, and its result never changes.
+
+## Correct your first sample
+In this folder, build the server and start it:
 
     stet build
-    tmp/main --listen 127.0.0.1:7000 --data runs
+    tmp/main --listen 127.0.0.1:7000 --data data 2>> server.log
 
-With `--data`, the runs are kept in that folder, and outlast a stop, a kill or a power failure.
-Without it they're kept only in memory, and end with the process.
+It prints `listening on 127.0.0.1:7000`. It keeps its runs in the folder `data`, and logs each blank
+and result to `server.log`. There's no sign-in, so listen only where every client is trusted.
 
-There's no sign-in, so listen only where every client is trusted. The log goes to standard error.
-Send that to a file, because a pipe loses lines if its reader falls 1 MB behind, which one blank that
-releases 2,000 samples can cause.
+In a second terminal, connect to it. This script needs Python 3, and sends one line at a time:
 
-SIGTERM or SIGINT stops the server, and ends each wait with `PENDING`. With `--data`, held samples
-stay held, and the log says how many they are. Without it, they're logged as unbracketed, but a
-second Ctrl-C during the shutdown can end the server before it logs them.
-A hang-up (SIGHUP) changes nothing, so runs, connections and waits all go on when its terminal is
-closed. If the log was going to that terminal, its later lines are lost.
+    python3 - <<'END'
+    import socket
 
-## The protocol
-A request is one line of words, and gets one line back. Here `>` is sent and `<` is received:
+    server = socket.create_connection(("127.0.0.1", 7000)).makefile("rw")
+    for request in [
+        "OPEN monday 2",                     # Start a run with two channels.
+        "BLANK monday 1000 2 10",            # At 1000 ms, their drifts are 2 and 10.
+        "SAMPLE monday ore-1 1500 100 200",  # At 1500 ms, ore-1 reads 100 and 200.
+        "RESULT monday ore-1 0",             # Ask for its result, without waiting.
+        "BLANK monday 2000 4 5",             # At 2000 ms, the drifts are 4 and 5.
+        "RESULT monday ore-1",
+    ]:
+        print(request, file=server, flush=True)
+        print(server.readline(), end="")
+    END
 
-    > OPEN monday 2
-    < OK
-    > BLANK monday 1000 2 10
-    < OK 0
-    > SAMPLE monday ore-1 1500 100 200
-    < OK
-    > RESULT monday ore-1 250
-    < PENDING
-    > BLANK monday 2000 4 5
-    < OK 1
-    > RESULT monday ore-1
-    < CORRECTED 1000 2000 97 192.5
-    > SAMPLE monday ore-2 1900 80 90
-    < ERR too_early the scan is earlier than the run's last blank
-    > SAMPLE monday ore-2 2500 80 90
-    < OK
-    > CLOSE monday
-    < OK 1
-    > RESULT monday ore-2
-    < UNBRACKETED 80 90
-    > RUNS
-    < RUNS monday
-    > LIST monday
-    < LIST closed 2000 ore-1:corrected ore-2:unbracketed
+It prints the server's reply to each line:
+
+    OK
+    OK 0
+    OK
+    PENDING
+    OK 1
+    CORRECTED 1000 2000 97 192.5
+
+The result was `PENDING` until the second blank, whose `OK 1` says that it released one sample. That
+sample is halfway between the blanks at 1000 and 2000, so its drifts are their means, 3 and 7.5. Taking
+those from 100 and 200 leaves 97 and 192.5.
+
+You can also type the lines into any TCP client, such as `nc 127.0.0.1 7000`. When a run is over,
+`CLOSE monday` flags any samples that are still held. `FORGET monday` then discards the run, so that you
+can try the example again. Ctrl-C in the first terminal stops the server.
+
+## What you can rely on
+Some of the server's rules are *proved*, which means that Stet has checked that they hold for every
+possible input. The others are *only tested*, on many examples.
+
+**These are proved** of a run in a running server, whatever scans you send, whichever blanks you take
+back with `WITHDRAW`, and in whatever order:
+- Your sample is corrected only by the nearest blank at or before its time and the nearest at or after
+  it. If you gave the run a longest gap between blanks, those two are no further apart than that.
+- Each corrected intensity is the raw one less the straight-line drift. That drift is rounded to the
+  nearest millionth, and a tie to the even one. It's the mean halfway, is exact at a blank's own time,
+  and is never outside the two blanks' drifts.
+- A sample with a blank on each side is corrected. One that can no longer get both is flagged, and
+  keeps its raw intensities. Any other is pending, and a closed run has none pending.
+- Each sample is released at most once, and has been by the time the run is closed. Its result then
+  stays the same until you forget the run.
+- A withdrawal removes the last blank, and leaves every other blank, sample and result as it was. No
+  result, earlier or later, comes from the withdrawn blank.
+
+**These are only tested:**
+- With `--data`, your runs come back unchanged after a stop, a kill or a power failure.
+- The server reads the lines that you send correctly, and writes its replies and its log correctly.
+  Two parts of that are proved: the rounding of an intensity, and the line that lists a run's samples.
+- A reply reaches the client that asked for it, and one client's wait holds up no other.
+
+The rest of this page has the finer points. It ends with [the rest of what's proved](#what-else-is-proved)
+and [all that's only tested](#whats-only-tested).
+
+## The requests
+A request is one line of words, and gets one line back.
 
 | Request | What it does | Reply |
 |-|-|-|
@@ -55,7 +95,7 @@ A request is one line of words, and gets one line back. Here `>` is sent and `<`
 | `WITHDRAW run time` | Takes back the run's last blank, if that's its time and no released result rests on it | `OK` |
 | `RESULT run sample [wait]` | Waits up to `wait` milliseconds for the sample's release: 30 seconds by default, and at most an hour | One of the three below |
 | `CLOSE run` | Flags the samples that are still held, and refuses any more scans | `OK` and how many it flagged |
-| `FORGET run` | Discards a closed run and its results, which frees its memory and its name | `OK` |
+| `FORGET run` | Discards a closed run and its results, which frees its name and [its memory](#memory) | `OK` |
 | `RUNS` | Lists the runs, open or closed | `RUNS` and their names, in ASCII order |
 | `LIST run` | Lists a run's samples | `LIST`, `open` or `closed`, the last blank's time or `-`, and each sample in order of arrival, as `name:held`, `name:corrected` or `name:unbracketed` |
 
@@ -63,6 +103,25 @@ A request is one line of words, and gets one line back. Here `>` is sent and `<`
 - `UNBRACKETED intensity…` has the raw intensities of a sample that lacks a blank on one side.
 - `PENDING` means that the sample is still held, so ask again.
 
+A refused request changes nothing, and gets `ERR`, a code and an explanation. After the example
+above, `SAMPLE monday ore-2 1900 80 90` would get this:
+
+    ERR too_early the scan is earlier than the run's last blank
+
+src/refusal.stet lists the codes. The connection closes after `unknown_command`, and after two more:
+`too_long`, for a line over 256 KiB, and `busy`, when there's no room for the connection.
+
+### Names and numbers
+A name is 1 to 64 ASCII letters, digits, dots, dashes or underscores. A time is a whole number of
+milliseconds from 0 to 10^15, counted from any origin, such as 1970 or the start of the run. A run
+has up to 8,192 channels and 100,000 samples.
+
+An intensity may have an exponent and any number of decimal places, as in `1.234567E-03` or
+`0.30000000000000004`. It's rounded once, to the nearest millionth, and a tie to the even one. The
+rounded value is the reading from then on, and has to be from -10^12 to 10^12. **Anything up to half
+a millionth reads as 0,** so scale very small units before you send them.
+
+### A mistaken blank
 A gap, from 1 to 10^15, catches a blank with a mistaken time. One that's more than the gap after the
 run's last blank gets `ERR too_late`. The gap doesn't apply to samples or to the first blank, and a
 run opened without one has no limit. A mistake in the first blank, or within the gap, isn't caught.
@@ -77,17 +136,10 @@ may have the withdrawn one's time, and the same request would then withdraw that
 changes. It gets `ERR blank_in_use`. That's a blank that was answered with more than `OK 0`, or that
 has since corrected a sample at its own time. To do without one, send the scans again as a new run.
 
+### Waits and batches
 Waiting requests may take up three quarters of the connections that the server has room for, which
 leaves the rest for the blanks that they're waiting for. Past that, a `RESULT` that would have to wait
 gets `ERR too_many_waits`. One with a wait of 0, or for a released sample, is still answered.
-
-When memory is short, `OPEN` and `SAMPLE` get `ERR server_full`. Another 8 MB is kept for blanks, which
-is room for a hundred of the widest. Connections never use that up, however many there are or have
-been. An `OPEN` may take from it on a server that has very many runs.
-
-A refused request changes nothing, and gets `ERR`, a code and an explanation. src/refusal.stet lists
-the codes. The connection closes after `unknown_command`, and after two more: `too_long`, for a line
-over 256 KiB, and `busy`, when there's no room for the connection.
 
 **Scripts should read their replies,** since nothing else says what was taken. If a batch of up to
 64 KB (65,536 bytes) arrives in one go, every whole line of it is carried out, in order, even if its
@@ -97,14 +149,28 @@ batch whose replies aren't read may lose its end. When a connection is reset or 
 sent, the log gets one warning, such as `connection lost client="10.0.0.7:51234"`, after the last of
 its lines. It has no warning for a client that closes before a reset can get back from it.
 
-A name is 1 to 64 ASCII letters, digits, dots, dashes or underscores. A time is a whole number of
-milliseconds from 0 to 10^15, counted from any origin, such as 1970 or the start of the run. A run
-has up to 8,192 channels and 100,000 samples.
+## Running the server
+With `--data`, the runs are kept in that folder, and outlast a stop, a kill or a power failure.
+Without it they're kept only in memory, and end with the process.
 
-An intensity may have an exponent and any number of decimal places, as in `1.234567E-03` or
-`0.30000000000000004`. It's rounded once, to the nearest millionth, and a tie to the even one. The
-rounded value is the reading from then on, and has to be from -10^12 to 10^12. **Anything up to half
-a millionth reads as 0,** so scale very small units before you send them.
+The log goes to standard error. Send that to a file, because a pipe loses lines if its reader falls
+1 MB behind, which one blank that releases 2,000 samples can cause.
+
+SIGTERM or SIGINT (Ctrl-C) stops the server, and ends each wait with `PENDING`. With `--data`, held
+samples stay held, and the log says how many they are. Without it, they're logged as unbracketed,
+but a second Ctrl-C during the shutdown can end the server before it logs them.
+
+A hang-up (SIGHUP) changes nothing, so runs, connections and waits all go on when its terminal is
+closed. If the log was going to that terminal, its later lines are lost.
+
+### Memory
+The memory limit is `STET_MEMORY`, as in `STET_MEMORY=2G`, or else the container's or the machine's.
+
+When memory is short, `OPEN` and `SAMPLE` get `ERR server_full`. Another 8 MB is kept for blanks, which
+is room for a hundred of the widest. Connections never use that up, however many there are or have
+been. An `OPEN` may take from it on a server that has very many runs.
+
+`FORGET` may free much less memory than its run took, if another run's scans arrived among its own.
 
 ## The data folder
 The folder is made if need be. Each change is synced to it before it's answered, shown or logged, so
@@ -132,19 +198,15 @@ blank counts as two. If the folder can't be used, another server is using it, it
 memory is too short, the server says which and exits with 1, without listening. It leaves damaged data
 as it was. A server from before `WITHDRAW` takes a saved withdrawal for damage.
 
-**Memory.** The limit is `STET_MEMORY`, as in `STET_MEMORY=2G`, or else the container's or the
-machine's. `FORGET` may free much less memory than its run took, if another run's scans arrived among
-its own.
-
-**Starting with less memory.** A server that filled its memory starts again with the same limit. With a
-lower one, it starts if it could have taken those runs itself, or if they leave room for their longest list and the widest
-result. It may then refuse scans until a run is forgotten. Otherwise it says `memory is too short`,
-and nothing that was saved is lost. Forgotten runs don't count, but a start that has to leave them out
-reads the folder twice more.
+**Starting with less memory.** A server that filled its memory starts again with the same limit.
+With a lower one, it starts if it could have taken those runs itself, or if they leave room for
+their longest list and the widest result. It may then refuse scans until a run is forgotten.
+Otherwise it says `memory is too short`, and nothing that was saved is lost. Forgotten runs don't
+count, but a start that has to leave them out reads the folder twice more.
 
 A start judges memory by an estimate. With a very low limit it can listen, and then fail on a long
-list. That was seen at 26 MB, with 60,000 samples whose names had 64 characters. A higher limit is the
-cure.
+list. That was seen at 26 MB, with 60,000 samples whose names had 64 characters. A higher limit is
+the cure.
 
 **Space.** The data is rewritten without the forgotten runs each time it has grown by 4 MiB, or has
 doubled if that's more. So `FORGET` doesn't free disk space at once. A rewrite needs room for a copy
@@ -177,25 +239,12 @@ affected. A copy that's made while it runs may be incomplete or damaged, unless 
 of the file system. To restore one, stop the server and replace the whole folder. Check that a copy
 finished before you rely on it, and use `RUNS` and `LIST` to see what it has.
 
-## What's proved
-The proofs are about the runs in a running server's memory. **That your runs come back unchanged
-after a stop, a kill or a power failure is only tested.** So are reading requests and writing out
-replies and log lines, apart from rounding and `LIST`'s line.
+## What else is proved
+These add to the rules for a run, under [What you can rely on](#what-you-can-rely-on). Like those,
+they're about the runs in a running server's memory.
 
 **An intensity** is rounded to the nearest millionth, and a tie to the even one, unless it's far out
 of range. This trusts Stet's decimal library to read the digits.
-
-**For a run,** whatever scans and withdrawals it's given and in whatever order:
-- A sample is corrected only by the nearest blank at or before its time and the nearest at or after it.
-- If the run has a gap, no sample is corrected by two blanks that are further apart than that.
-- Each corrected intensity is the raw one less the straight-line drift. That drift is rounded to the
-  nearest millionth, and a tie to the even one. It's the mean halfway, is exact at a blank's own time,
-  and is never outside the two blanks' drifts.
-- A sample with a blank on each side is corrected. One that can no longer get both is flagged, and
-  keeps its raw intensities. Any other is pending, and a closed run has none pending.
-- Each sample is released at most once, and has been by the time the run is closed.
-- A withdrawal removes the last blank, and leaves every other blank, sample and result as it was. No
-  result, earlier or later, comes from the withdrawn blank.
 
 **For each command** that changes a run, unless a failing disk has left an earlier change to that run
 in doubt:
@@ -273,7 +322,8 @@ that can. Two counts panic if they're more than memory could hold. Running out o
 - When memory counts as short, and the limits on lines, connections and silence.
 
 A run, and the whole server's replies and log, are also compared with plain models, and the built
-server with exact fractions at the largest sizes. `slow/run.sh` runs the checks that take minutes.
+server with exact fractions at the largest sizes. `stet prove --thorough` checks the proofs, and
+`stet test --thorough --scripts` runs the tests. `slow/run.sh` runs the checks that take minutes.
 
 ## What's checked at run time
 Each name, time, intensity, number of channels, gap and wait is checked against its limits as it's
